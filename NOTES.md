@@ -1,0 +1,24 @@
+# Notes
+
+## Open questions
+- **Where does a house's path lead?** The spec says that a house "loses its path", and names no
+  destination. Here a house has its path while someone can walk dry, along footpaths, to a refuge.
+  The teacher may name refuges. If she names none, each network of footpaths leads to its own part
+  that stays dry longest.
+- **Does the river slope?** The spec has one river level, so the water is level over the whole map,
+  and every height is measured from the gauge's zero. That includes floors: a floor's height isn't
+  the length of its stilts.
+- **Is water that's exactly level with something over it?** Here it isn't. A bank of 300 cm holds at
+  300 and is topped at 301, and the same goes for ground, boardwalks and floors.
+
+## Rules that must always hold
+1. Ground is flooded when the river can actually reach it, and only then.
+2. A hollow behind an unbroken embankment stays dry until the water tops it, even where the bank
+   runs diagonally.
+3. Raising the river never dries a cell.
+4. A floor gets wet at the first level at which the water has reached the house and is above its
+   floor.
+5. A house is never said to have its path when every way to a refuge is under water, nor to have
+   lost it while one is dry.
+6. Every house appears once in the list.
+7. Heights are whole centimeters, and nothing is rounded.
