@@ -1,0 +1,42 @@
+type Coordinate = Int where 0 <= it <= 12
+type Stride = Int where -4 <= it <= 4
+
+fn at(x: Int, y: Int) -> Point { Point { x, y } }
+
+test "neighbors share an edge, and don't wrap around the map" {
+  grid = Grid { width: 3, height: 3 }
+  expect grid.neighbors(4) == [1, 3, 5, 7]
+  expect grid.neighbors(2) == [none, 1, none, 5]
+  expect grid.neighbors(6) == [3, none, 7, none]
+  expect Grid { width: 1, height: 1 }.neighbors(0) == [none, none, none, none]
+}
+
+test "a diagonal line is a staircase" {
+  expect trace(at(0, 0), at(2, 2)) == [at(0, 0), at(1, 0), at(1, 1), at(2, 1), at(2, 2)]
+  expect trace(at(0, 1), at(1, 0)) == [at(1, 0), at(0, 0), at(0, 1)]
+}
+
+test "a line of one point covers its cell" {
+  expect Grid { width: 3, height: 2 }.cells_along([at(1, 1)]) == [4]
+}
+
+test "a line joins its ends without a gap, and is the same from either end" (
+  x1: Coordinate,
+  y1: Coordinate,
+  x2: Coordinate,
+  y2: Coordinate,
+) {
+  points = trace(at(x1, y1), at(x2, y2))
+  expect points.has(at(x1, y1)) and points.has(at(x2, y2))
+  expect points.size == (x2 - x1).abs() + (y2 - y1).abs() + 1
+  for i in 1..points.size {
+    expect (points[i].x - points[i - 1].x).abs() + (points[i].y - points[i - 1].y).abs() == 1
+  }
+
+  expect Set.of(trace(at(x2, y2), at(x1, y1))) == Set.of(points)
+}
+
+test "part of a line stays on the whole line's cells" (dx: Stride, dy: Stride) {
+  whole = trace(at(0, 0), at(3 * dx, 3 * dy))
+  expect trace(at(2 * dx, 2 * dy), at(dx, dy)).all(point => whole.has(point))
+}
