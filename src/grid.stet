@@ -16,9 +16,34 @@ pub fn Grid.cell_at(self, point: Point) -> Int {
   point.y * @width + point.x
 }
 
+// Whether two cells are one column or one row apart, and not both.
+pub spec fn share_edge(grid: Grid, a: Int, b: Int) -> Bool {
+  opaque
+  columns_apart = (a % grid.width - b % grid.width).abs()
+  rows_apart = (a / grid.width - b / grid.width).abs()
+  columns_apart + rows_apart == 1
+}
+
+pub spec data Route { cells: List<Int> }
+
+// Whether a route goes from one of `starts` to `end`, stays on the map and only crosses edges.
+pub spec fn leads_to(grid: Grid, route: Route, starts: [Int], end: Int) -> Bool {
+  cells = route.cells
+  cells.size > 0
+    and starts.has(cells[0])
+    and cells[cells.size - 1] == end
+    and (every cell in cells { 0 <= cell < grid.width * grid.height })
+    and (every at in 1..cells.size { share_edge(grid, cells[at - 1], cells[at]) })
+}
+
 // The cells that share an edge with this one. Cells that only touch at a corner are left out on
 // purpose: otherwise water would leak between the cells of a diagonal ridge.
 pub fn Grid.neighbors(self, cell: Size) -> [Int?; 4] {
+  require cell < @cell_count()
+  claim every other: Int {
+    result.has(other) == (0 <= other < @cell_count() and share_edge(self, cell, other))
+  }
+
   column = cell % @width
   [
     if cell >= @width { cell - @width } else { none },
