@@ -1,0 +1,40 @@
+// What the teacher knows about the river plain.
+import ./grid { Grid, Point }
+
+// Whole centimeters above the gauge's zero. The range is only there to rule out overflow.
+pub type Height = Int where -1_000_000_000 <= it <= 1_000_000_000
+
+// The points that a line was drawn through, and the cells that it covers.
+pub data Line { points: List<Point>, cells: List<Int> }
+
+pub fn Line.through(grid: Grid, points: [Point]) -> Line {
+  Line { points: copy points, cells: grid.cells_along(points) }
+}
+
+pub data Bank { crest: Height, line: Line }
+
+pub data Plain { grid: Grid, ground: List<Height>, rivers: List<Line>, banks: List<Bank> = [] }
+
+// The height of each cell, with the embankments built on it.
+pub fn Plain.surface(self) -> List<Height> {
+  claim result.size == @ground.size
+  claim every cell, height in result {
+    height >= @ground[cell] and every bank in @banks {
+      if bank.line.cells.has(cell) { height >= bank.crest }
+    }
+  }
+
+  claim every cell, height in result {
+    height == @ground[cell]
+      or any bank in @banks { bank.line.cells.has(cell) and height == bank.crest }
+  }
+
+  var surface = copy @ground
+  for bank in @banks {
+    for cell in bank.line.cells { surface[cell] = max(surface[cell], bank.crest) }
+  }
+
+  surface
+}
+
+pub fn Plain.river_cells(self) -> List<Int> { @rivers.flat_map(river => copy river.cells) }
