@@ -1,0 +1,103 @@
+// Reads the teacher's survey, whose format README.md describes.
+import ./grid { Grid, Point }
+import ./plain { Bank, Height, Line, Plain }
+
+// `line` counts from 1, and is none if the mistake is that something is missing.
+pub data Mistake { line: Int?, message: Text }
+
+// A line of the survey that isn't blank or a comment.
+data Entry { line: Int, text: Str }
+
+pub fn parse(text: Str) -> Plain {
+  var rows = List<Entry>(), features = List<Entry>()
+  for index, line in text.trim_prefix("\u{feff}").lines() {
+    entry = Entry { line: index + 1, text: line.trim() }
+    first = entry.text.get(0) else continue
+    if first == '#' { continue }
+    if first.is_letter() { features.push(entry) } else { rows.push(entry) }
+  }
+
+  // The ground comes first, wherever it's written, since the features are checked against it.
+  var plain = parse_ground(rows)
+  for entry in features { entry.add_to(edit plain) }
+  if plain.rivers.is_empty() {
+    fail Mistake { line: none, message: "there's no river: add a line such as `river 1,5 20,7`" }
+  }
+
+  plain
+}
+
+fn parse_ground(rows: [Entry]) -> Plain {
+  first = rows.first() else fail Mistake { line: none, message: "there are no ground heights" }
+  width = first.heights().size
+  var ground = List<Height>()
+  for row in rows {
+    heights = row.heights()
+    if heights.size != width {
+      fail row.mistake(
+        "this row has {heights.size.with_noun("height", "heights")}, but the first has {width}"
+      )
+    }
+
+    ground.append(heights)
+  }
+
+  Plain { grid: Grid { width, height: rows.size }, ground, rivers: [] }
+}
+
+// A row with commas is split only at those, so that an empty cell or a decimal comma is noticed.
+fn Entry.heights(self) -> List<Height> {
+  if @text.has(',') {
+    @text.split(',').map(word => @height(word.trim()))
+  } else {
+    @text.words().map(word => @height(word))
+  }
+}
+
+fn Entry.add_to(self, edit plain: Plain) {
+  words = @text.words().list()
+  grid = plain.grid
+  match words {
+    ["river", ..] => plain.rivers.push(@course(grid, words[1..]))
+    ["bank", crest, ..] =>
+      plain.banks.push(Bank { crest: @height(crest), line: @course(grid, words[2..]) })
+    else => fail @mistake(help_for(words[0]))
+  }
+}
+
+fn help_for(keyword: Str) -> Text {
+  match keyword {
+    "bank" => "write an embankment as `bank CREST COLUMN,ROW ...`"
+    else => "`{keyword}` isn't a height, or one of river and bank"
+  }
+}
+
+fn Entry.height(self, word: Str) -> Height {
+  if word.is_empty() { fail @mistake("a height is missing") }
+  number = word.to_int() else fail @mistake("`{word}` isn't a height in whole centimeters")
+  Height.of(number) else fail @mistake("`{word}` is more than 10,000 km from the gauge's zero")
+}
+
+fn Entry.point(self, grid: Grid, word: Str) -> Point {
+  (column, row) = parse_pair(word) else fail @mistake("`{word}` isn't a place: write COLUMN,ROW")
+  if not (1 <= column <= grid.width and 1 <= row <= grid.height) {
+    fail @mistake("{word} is off the map, which goes from 1,1 to {grid.width},{grid.height}")
+  }
+
+  Point { x: column - 1, y: row - 1 }
+}
+
+fn parse_pair(word: Str) -> (Int, Int)? {
+  (first, second) = word.cut(',')
+  (try first.to_int(), try (try second).to_int())
+}
+
+fn Entry.course(self, grid: Grid, words: [Str]) -> Line {
+  if words.is_empty() {
+    fail @mistake("this needs at least one place, written COLUMN,ROW")
+  }
+
+  Line.through(grid, words.map(word => @point(grid, word)))
+}
+
+fn Entry.mistake(self, take message: Text) -> Mistake { Mistake { line: @line, message } }
