@@ -82,6 +82,16 @@ pub fn Flood.wet_from(self, cell: Size) -> Int {
   @sills[cell] + 1
 }
 
+// The lowest river level at which water covers something that's raised to `height` over the cell.
+pub fn Flood.covers_from(self, cell: Size, height: Height) -> Int {
+  require cell < @surface.size
+  claim every level: Int {
+    (level >= result) == (level > height and river_reaches(@grid, @surface, @river, cell, level))
+  }
+
+  max(@wet_from(cell), height + 1)
+}
+
 // The depth of the water in centimeters, which is 0 where it's dry.
 pub fn Flood.depth(self, cell: Size, level: Height) -> Int {
   require cell < @surface.size

@@ -13,7 +13,17 @@ pub fn Line.through(grid: Grid, points: [Point]) -> Line {
 
 pub data Bank { crest: Height, line: Line }
 
-pub data Plain { grid: Grid, ground: List<Height>, rivers: List<Line>, banks: List<Bank> = [] }
+// A footpath with a deck is a boardwalk or a bridge. Water passes under it.
+pub data Footpath { deck: Height?, line: Line }
+
+pub data Plain {
+  grid: Grid,
+  ground: List<Height>,
+  rivers: List<Line>,
+  banks: List<Bank> = [],
+  footpaths: List<Footpath> = [],
+  refuges: List<Point> = [],
+}
 
 // The height of each cell, with the embankments built on it.
 pub fn Plain.surface(self) -> List<Height> {
