@@ -3,13 +3,16 @@ import cli
 import io
 import system
 import ./flood { Flood }
+import ./houses
 import ./plain { Plain }
 import ./report
 import ./survey
+import ./walking
 
 // Shows what each mark on a river gauge means for the plain around it.
 type Command =
   | levels(survey: cli.File)  // print the lowest river level that wets each cell
+  | houses(survey: cli.File)  // list when each house loses its path, and when its floor gets wet
 
 Command is cli.Cli
 
@@ -33,6 +36,11 @@ fn print(text: Str) {
 fn run(command: Command) {
   match command {
     :levels(file) => print(report.levels(Flood.of(read_plain(file))))
+    :houses(file) => {
+      plain = read_plain(file)
+      flood = Flood.of(plain)
+      print(report.house_list(houses.outlooks(plain, flood, walking.refuge_cells(plain, flood))))
+    }
   }
 }
 

@@ -5,6 +5,11 @@ import server/scenarios { CommandResult, run_command, start_command, write_file 
 const village = """
   river 1,1 1,3
   bank 300 4,1 2,3
+  path 2,1 5,1 5,3
+  house 2,1 250 Ferry house
+  house 4,1 450 On the bank
+  house 5,2 120 In the hollow
+  house 4,3 301 Hermit
   0 90 100 100 60
   0 90 100  50 60
   0 90  40  50 400
@@ -23,6 +28,22 @@ test "levels prints when each cell gets wet" with scenarios {
         1   91  301  301  301
         1  301  301  301  301
         1  301  301  301  401
+
+        """,
+    }
+  })
+}
+
+test "houses lists each house once" with scenarios {
+  with_tool(() => {
+    expect run_command("houses village.txt") == CommandResult {
+      stdout: """
+        # Each floor's height, and the lowest river level at which each thing happens, in cm on the gauge.
+        No.  House          Floor  Water beneath  Path lost  Floor wet
+          1  Ferry house      250             91         91        251
+          2  On the bank      450            301        301        451
+          3  In the hollow    120            301        301        301
+          4  Hermit           301            301    no path        302
 
         """,
     }

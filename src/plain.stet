@@ -16,6 +16,8 @@ pub data Bank { crest: Height, line: Line }
 // A footpath with a deck is a boardwalk or a bridge. Water passes under it.
 pub data Footpath { deck: Height?, line: Line }
 
+pub data House { name: Text, place: Point, floor: Height }
+
 pub data Plain {
   grid: Grid,
   ground: List<Height>,
@@ -23,6 +25,7 @@ pub data Plain {
   banks: List<Bank> = [],
   footpaths: List<Footpath> = [],
   refuges: List<Point> = [],
+  houses: List<House> = [],
 }
 
 // The height of each cell, with the embankments built on it.

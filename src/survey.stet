@@ -1,6 +1,7 @@
 // Reads the teacher's survey, whose format README.md describes.
+import unicode
 import ./grid { Grid, Point }
-import ./plain { Bank, Height, Line, Plain }
+import ./plain { Bank, Footpath, Height, House, Line, Plain }
 
 // `line` counts from 1, and is none if the mistake is that something is missing.
 pub data Mistake { line: Int?, message: Text }
@@ -19,7 +20,8 @@ pub fn parse(text: Str) -> Plain {
 
   // The ground comes first, wherever it's written, since the features are checked against it.
   var plain = parse_ground(rows)
-  for entry in features { entry.add_to(edit plain) }
+  var house_names = Set<Text>()
+  for entry in features { entry.add_to(edit plain, edit house_names) }
   if plain.rivers.is_empty() {
     fail Mistake { line: none, message: "there's no river: add a line such as `river 1,5 20,7`" }
   }
@@ -54,13 +56,31 @@ fn Entry.heights(self) -> List<Height> {
   }
 }
 
-fn Entry.add_to(self, edit plain: Plain) {
+fn Entry.add_to(self, edit plain: Plain, edit house_names: Set<Text>) {
   words = @text.words().list()
   grid = plain.grid
   match words {
     ["river", ..] => plain.rivers.push(@course(grid, words[1..]))
     ["bank", crest, ..] =>
       plain.banks.push(Bank { crest: @height(crest), line: @course(grid, words[2..]) })
+    ["path", ..] => plain.footpaths.push(Footpath { deck: none, line: @course(grid, words[1..]) })
+    ["boardwalk", deck, ..] =>
+      plain.footpaths.push(Footpath { deck: @height(deck), line: @course(grid, words[2..]) })
+    ["refuge", place] => plain.refuges.push(@point(grid, place))
+    ["house", place, floor, _, ..] => {
+      house = House {
+        name: words[3..].join(" "),
+        place: @point(grid, place),
+        floor: @height(floor),
+      }
+
+      @check_floor(plain, house)
+      if not house_names.add(unicode.name_key(house.name)) {
+        fail @mistake("there's already a house called {house.name}")
+      }
+
+      plain.houses.push(house)
+    }
     else => fail @mistake(help_for(words[0]))
   }
 }
@@ -68,7 +88,20 @@ fn Entry.add_to(self, edit plain: Plain) {
 fn help_for(keyword: Str) -> Text {
   match keyword {
     "bank" => "write an embankment as `bank CREST COLUMN,ROW ...`"
-    else => "`{keyword}` isn't a height, or one of river and bank"
+    "boardwalk" => "write a boardwalk as `boardwalk DECK COLUMN,ROW ...`"
+    "refuge" => "write a refuge as `refuge COLUMN,ROW`"
+    "house" => "write a house as `house COLUMN,ROW FLOOR NAME`"
+    else => "`{keyword}` isn't a height, or one of river, bank, path, boardwalk, refuge and house"
+  }
+}
+
+// A floor under the ground was probably given as the length of its stilts.
+fn Entry.check_floor(self, plain: Plain, house: House) {
+  ground = plain.ground[plain.grid.cell_at(house.place)]
+  if house.floor < ground {
+    fail @mistake(
+      "the floor at {house.floor} is under the ground at {ground}: measure both from the gauge's zero"
+    )
   }
 }
 

@@ -43,3 +43,28 @@ test "a line that's wrong says how to write it" {
   expect complaint(small + "bank") == "4: write an embankment as `bank CREST COLUMN,ROW ...`"
   expect complaint(small + "dike 5 1,1").starts_with("4: `dike` isn't a height, or one of")
 }
+
+test "reads footpaths, refuges and houses" {
+  plain = parse(small + "path 1,1 3,1\nboardwalk 80 3,2\nrefuge 3,1\nhouse 2,1 2 Old  Mill #3")
+  expect plain.footpaths.map(path => (path.deck, Set.of(path.line.cells)))
+    == [(none, Set.of([0, 1, 2])), (80, Set.of([5]))]
+  expect plain.refuges == [Point { x: 2, y: 0 }]
+  expect plain.houses == [House { name: "Old Mill #3", place: Point { x: 1, y: 0 }, floor: 2 }]
+}
+
+test "a house needs a name of its own, and a floor that isn't under the ground" {
+  expect complaint(small + "house 1,1 9") == "4: write a house as `house COLUMN,ROW FLOOR NAME`"
+  expect complaint(small + "house 1,1 9 Ada\nhouse 2,1 9 ADA")
+    == "5: there's already a house called ADA"
+  expect complaint(small + "house 3,2 5 Ada")
+    == "4: the floor at 5 is under the ground at 6: measure both from the gauge's zero"
+}
+
+// Changes one byte, or cuts the survey off there.
+test "a damaged survey is read or refused, and never panics" (position: u16, new_byte: u8?) {
+  var bytes =
+    concat([small, "bank 9 2,1 3,2\npath 1,1 3,1\nboardwalk 8 3,2\nrefuge 3,1\nhouse 2,1 7 A"])
+  at = Int(position) % bytes.size
+  if new_byte is some(byte) { bytes[at] = byte } else { bytes.truncate(at) }
+  _ = complaint(bytes.utf8_lossy())
+}

@@ -1,0 +1,48 @@
+// What the rising river does to each house.
+import ./flood { Flood, river_reaches }
+import ./plain { House, Plain }
+import ./walking { can_walk, is_below }
+
+// The lowest river levels at which these things happen to a house.
+pub data Outlook {
+  house: House,
+  water_beneath: Int,
+  path_lost: Int?,  // This is none if no footpath joins the house to a refuge.
+  floor_wet: Int,
+}
+
+pub spec fn is_true_at(
+  outlook: Outlook,
+  plain: Plain,
+  flood: Flood,
+  refuges: [Int],
+  level: Int,
+) -> Bool {
+  cell = outlook.house.place.y * flood.grid.width + outlook.house.place.x
+  is_reached = river_reaches(flood.grid, flood.surface, flood.river, cell, level)
+  (level >= outlook.water_beneath) == is_reached
+    and (level >= outlook.floor_wet) == (is_reached and level > outlook.house.floor)
+    and is_below(level, outlook.path_lost) == can_walk(flood, plain.footpaths, refuges, cell, level)
+}
+
+// One outlook for each house, in the survey's order.
+pub fn outlooks(plain: Plain, flood: Flood, refuges: [Int]) -> List<Outlook> {
+  claim result.map(outlook => outlook.house) == plain.houses
+  claim every outlook in result {
+    every level: Int { is_true_at(outlook, plain, flood, refuges, level) }
+  }
+
+  // No floor gets wet over dry ground.
+  claim every outlook in result { outlook.floor_wet >= outlook.water_beneath }
+
+  cut_offs = walking.cut_off_from(flood, plain.footpaths, refuges)
+  plain.houses.map(house => {
+    cell = flood.grid.cell_at(house.place)
+    Outlook {
+      house,
+      water_beneath: flood.wet_from(cell),
+      path_lost: cut_offs[cell],
+      floor_wet: flood.covers_from(cell, house.floor),
+    }
+  })
+}
