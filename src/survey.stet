@@ -21,6 +21,9 @@ pub fn parse(text: Str) -> Plain {
   // The ground comes first, wherever it's written, since the features are checked against it.
   var plain = parse_ground(rows)
   var house_names = Set<Text>()
+
+  // Refuges come last, since they're checked against the footpaths.
+  features.sort_by(entry => entry.text.starts_with("refuge"))
   for entry in features { entry.add_to(edit plain, edit house_names) }
   if plain.rivers.is_empty() {
     fail Mistake { line: none, message: "there's no river: add a line such as `river 1,5 20,7`" }
@@ -66,7 +69,14 @@ fn Entry.add_to(self, edit plain: Plain, edit house_names: Set<Text>) {
     ["path", ..] => plain.footpaths.push(Footpath { deck: none, line: @course(grid, words[1..]) })
     ["boardwalk", deck, ..] =>
       plain.footpaths.push(Footpath { deck: @height(deck), line: @course(grid, words[2..]) })
-    ["refuge", place] => plain.refuges.push(@point(grid, place))
+    ["refuge", place] => {
+      refuge = @point(grid, place)
+      if not plain.footpaths.any(footpath => footpath.line.cells.has(grid.cell_at(refuge))) {
+        fail @mistake("no path or boardwalk goes through {place}, so nobody could get there")
+      }
+
+      plain.refuges.push(refuge)
+    }
     ["house", place, floor, _, ..] => {
       house = House {
         name: words[3..].join(" "),

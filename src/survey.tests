@@ -52,6 +52,12 @@ test "reads footpaths, refuges and houses" {
   expect plain.houses == [House { name: "Old Mill #3", place: Point { x: 1, y: 0 }, floor: 2 }]
 }
 
+test "a refuge has to be on a footpath, which may be written after it" {
+  expect complaint(small + "refuge 2,1\npath 1,1 3,1") == "accepted"
+  expect complaint(small + "refuge 2,2\npath 1,1 3,1")
+    == "4: no path or boardwalk goes through 2,2, so nobody could get there"
+}
+
 test "a house needs a name of its own, and a floor that isn't under the ground" {
   expect complaint(small + "house 1,1 9") == "4: write a house as `house COLUMN,ROW FLOOR NAME`"
   expect complaint(small + "house 1,1 9 Ada\nhouse 2,1 9 ADA")
