@@ -15,6 +15,8 @@ const village = """
   0 90  40  50 400
   """
 
+const example: Str = embed "../examples/heron-bend.txt"
+
 fn with_tool(scene: fn()) {
   scenarios.run(main, autostart: false, files: [("village.txt", village)], scene)
 }
@@ -47,6 +49,14 @@ test "houses lists each house once" with scenarios {
 
         """,
     }
+  })
+}
+
+test "the example's rice barn is dry until its bank of 320 cm is topped" with scenarios {
+  with_tool(() => {
+    write_file("example.txt", example)
+    expect run_command("houses example.txt").stdout
+      .contains("Rice barn        240            321        294        321")
   })
 }
 

@@ -19,6 +19,7 @@ pub data Footpath { deck: Height?, line: Line }
 pub data House { name: Text, place: Point, floor: Height }
 
 pub data Plain {
+  title: Text = "River plain",
   grid: Grid,
   ground: List<Height>,
   rivers: List<Line>,

@@ -63,6 +63,7 @@ fn Entry.add_to(self, edit plain: Plain, edit house_names: Set<Text>) {
   words = @text.words().list()
   grid = plain.grid
   match words {
+    ["title", _, ..] => plain.title = words[1..].join(" ")
     ["river", ..] => plain.rivers.push(@course(grid, words[1..]))
     ["bank", crest, ..] =>
       plain.banks.push(Bank { crest: @height(crest), line: @course(grid, words[2..]) })
@@ -97,11 +98,13 @@ fn Entry.add_to(self, edit plain: Plain, edit house_names: Set<Text>) {
 
 fn help_for(keyword: Str) -> Text {
   match keyword {
+    "title" => "write the title as `title NAME`"
     "bank" => "write an embankment as `bank CREST COLUMN,ROW ...`"
     "boardwalk" => "write a boardwalk as `boardwalk DECK COLUMN,ROW ...`"
     "refuge" => "write a refuge as `refuge COLUMN,ROW`"
     "house" => "write a house as `house COLUMN,ROW FLOOR NAME`"
-    else => "`{keyword}` isn't a height, or one of river, bank, path, boardwalk, refuge and house"
+    else =>
+      "`{keyword}` isn't a height, or one of title, river, bank, path, boardwalk, refuge and house"
   }
 }
 

@@ -13,6 +13,10 @@ test "reads the ground, rivers and embankments, in any order" {
   expect plain.surface() == [1, 50, 3, 4, 50, 6]
 }
 
+test "reads the title" {
+  expect parse(small + "title Heron Bend").title == "Heron Bend"
+}
+
 test "reads rows as a spreadsheet saves them" {
   expect parse("\u{feff}1,2,3\r\n4, 5, 6\r\nriver 1,1 1,2\r\n") == parse(small)
 }
