@@ -1,0 +1,63 @@
+// The color of each cell on a depth map.
+import ./flood { Flood, river_reaches }
+import ./plain { Height }
+
+// The bands are the same on every map, so that maps can be compared.
+pub table Band | from: Int | color: Str | label: Str {
+  ankle    | 1   | "#cfeaf7" | "1 to 15 cm: ankle deep"
+  knee     | 16  | "#9fd0ee" | "16 to 50 cm: knee deep"
+  waist    | 51  | "#68aee0" | "51 to 100 cm: waist deep"
+  head     | 101 | "#3d87c9" | "101 to 200 cm: up to head deep"
+  overhead | 201 | "#2461a8" | "201 to 350 cm"
+  deepest  | 351 | "#153f7d" | "over 350 cm"
+}
+
+table band_of(depth: Int) -> Band {
+  1..=15    => :ankle
+  16..=50   => :knee
+  51..=100  => :waist
+  101..=200 => :head
+  201..=350 => :overhead
+  else      => :deepest
+}
+
+// Dry land, from the lowest on the map to the highest.
+pub const land_colors: List<Text> = [
+  "#b5d19b", "#b9d39d", "#bed5a0", "#c4d8a4", "#cbdba9", "#d4dfaf", "#dde2b6", "#e5e4bc",
+  "#e8e1b8", "#e6dab0", "#e2d1a6", "#ddc79c", "#d7bd93", "#d0b28a", "#c9a782", "#c19c7a",
+]
+pub const sheltered_color = "#f6d47c"
+
+// Sheltered ground is dry though it's lower than the river.
+pub type Shade = water(Band) | sheltered | land(Int)
+
+pub fn Shade.color(self) -> Str {
+  match self {
+    :water(band) => band.color
+    :sheltered => sheltered_color
+    :land(tint) => land_colors[tint]
+  }
+}
+
+// Whether the depth is in this band, and in no deeper one.
+spec fn is_in_band(depth: Int, band: Band) -> Bool {
+  depth >= band.from and every other: Band { other.from <= band.from or depth < other.from }
+}
+
+fn shade_of(flood: Flood, cell: Size, level: Height, lowest: Height, highest: Height) -> Shade {
+  require cell < flood.surface.size
+  claim (result is :water(_)) == river_reaches(flood.grid, flood.surface, flood.river, cell, level)
+  claim if result is :water(band) { is_in_band(level - flood.surface[cell], band) }
+
+  depth = flood.depth(cell, level)
+  height = flood.surface[cell]
+  if depth > 0 { return :water(band_of(depth)) }
+  if height < level { return :sheltered }
+  :land((height - lowest) * land_colors.size / (highest - lowest + 1))
+}
+
+pub fn shades(flood: Flood, level: Height) -> List<Shade> {
+  lowest = flood.surface.min() else panic("a grid has at least one cell")
+  highest = flood.surface.max() else panic("a grid has at least one cell")
+  List.filled_by(flood.surface.size, cell => shade_of(flood, cell, level, lowest, highest))
+}
