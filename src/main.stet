@@ -4,7 +4,8 @@ import io
 import system
 import ./flood { Flood }
 import ./houses
-import ./plain { Plain }
+import ./picture
+import ./plain { Height, Plain }
 import ./report
 import ./survey
 import ./walking
@@ -13,8 +14,16 @@ import ./walking
 type Command =
   | levels(survey: cli.File)  // print the lowest river level that wets each cell
   | houses(survey: cli.File)  // list when each house loses its path, and when its floor gets wet
+  | maps(survey: cli.File, levels: Levels, Destination)  // save a depth map for each river level
+
+type Levels = List<Height> where it.size > 0
+
+data Destination {
+  out: cli.File,  // the folder to save in, as depth-LEVEL.svg
+}
 
 Command is cli.Cli
+Destination is cli.Cli { out as "-o --out FOLDER" }
 
 // The ways that a run can fail. Each one holds the message for the user.
 type Failure = bad_survey(Text) | read_failed(Text) | write_failed(Text)
@@ -33,6 +42,14 @@ fn print(text: Str) {
   }
 }
 
+fn save_maps(plain: Plain, levels: [Height], folder: Path) {
+  flood = Flood.of(plain)
+  io.make_folders(folder)
+  for level in Set.of(levels) {
+    io.save("{folder}/depth-{level}.svg", picture.depth_map(plain, flood, level))
+  }
+}
+
 fn run(command: Command) {
   match command {
     :levels(file) => print(report.levels(Flood.of(read_plain(file))))
@@ -40,6 +57,10 @@ fn run(command: Command) {
       plain = read_plain(file)
       flood = Flood.of(plain)
       print(report.house_list(houses.outlooks(plain, flood, walking.refuge_cells(plain, flood))))
+    }
+    :maps(file, levels, destination) => {
+      plain = read_plain(file)
+      save_maps(plain, levels, destination.out.path()) catch e { fail Failure.write_failed("{e}") }
     }
   }
 }

@@ -1,5 +1,5 @@
 // These tests run the real main on a simulated machine.
-import server/scenarios { CommandResult, run_command, start_command, write_file }
+import server/scenarios { CommandResult, read_file, run_command, start_command, write_file }
 
 // The river is on the left, and the low ground on the right is behind a diagonal embankment.
 const village = """
@@ -57,6 +57,24 @@ test "the example's rice barn is dry until its bank of 320 cm is topped" with sc
     write_file("example.txt", example)
     expect run_command("houses example.txt").stdout
       .contains("Rice barn        240            321        294        321")
+  })
+}
+
+test "maps saves a picture for each level" with scenarios {
+  with_tool(() => {
+    expect run_command("maps village.txt -20 300 301 300 --out new/maps") == CommandResult {}
+    for (level, wet) in [(-20, 0), (300, 4), (301, 14)] {
+      svg = read_file("new/maps/depth-{level}.svg") else panic("no map for {level}")
+      expect svg.contains("river at {level} cm") and svg.contains("Water covers {wet} of 15 cells.")
+    }
+  })
+}
+
+test "maps needs levels in whole centimeters, and a folder that it can write" with scenarios {
+  with_tool(() => {
+    expect run_command("maps village.txt {each("", "2.5", "1000000001")} --out maps").exit_code == 2
+    expect run_command("maps village.txt 100 --out village.txt").exit_code == 3
+    expect read_file("village.txt") == village
   })
 }
 

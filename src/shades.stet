@@ -4,12 +4,12 @@ import ./plain { Height }
 
 // The bands are the same on every map, so that maps can be compared.
 pub table Band | from: Int | color: Str | label: Str {
-  ankle    | 1   | "#cfeaf7" | "1 to 15 cm: ankle deep"
-  knee     | 16  | "#9fd0ee" | "16 to 50 cm: knee deep"
-  waist    | 51  | "#68aee0" | "51 to 100 cm: waist deep"
-  head     | 101 | "#3d87c9" | "101 to 200 cm: up to head deep"
-  overhead | 201 | "#2461a8" | "201 to 350 cm"
-  deepest  | 351 | "#153f7d" | "over 350 cm"
+  ankle        | 1         | "#cfeaf7"  | "1 to 15 cm: ankle deep"
+  knee         | 16        | "#9fd0ee"  | "16 to 50 cm: knee deep"
+  waist        | 51        | "#68aee0"  | "51 to 100 cm: waist deep"
+  head         | 101       | "#3d87c9"  | "101 to 200 cm: up to head deep"
+  overhead     | 201       | "#2461a8"  | "201 to 350 cm"
+  deepest      | 351       | "#153f7d"  | "over 350 cm"
 }
 
 table band_of(depth: Int) -> Band {
@@ -26,6 +26,7 @@ pub const land_colors: List<Text> = [
   "#b5d19b", "#b9d39d", "#bed5a0", "#c4d8a4", "#cbdba9", "#d4dfaf", "#dde2b6", "#e5e4bc",
   "#e8e1b8", "#e6dab0", "#e2d1a6", "#ddc79c", "#d7bd93", "#d0b28a", "#c9a782", "#c19c7a",
 ]
+
 pub const sheltered_color = "#f6d47c"
 
 // Sheltered ground is dry though it's lower than the river.
