@@ -27,3 +27,10 @@ test "a flat map of one cell can be drawn, wet or dry" {
 test "a title can't break the picture" {
   expect draw("title <b>&\u{1}\nriver 1,1\n0", 0).contains("<title>&lt;b&gt;&amp;\u{fffd} with")
 }
+
+test "a boardwalk or an embankment turns to dots once the river is above it" {
+  text = "river 1,1\n{each("boardwalk", "bank")} 80 2,1 3,1\n0 0 0"
+  expect draw(text, 80).contains("points='420.0,140.0 420.0,140.0 700.0,140.0'")
+  expect not draw(text, 80).contains("url(#wet)")
+  expect draw(text, 81).contains("url(#wet)")
+}

@@ -23,8 +23,8 @@ table band_of(depth: Int) -> Band {
 
 // Dry land, from the lowest on the map to the highest.
 pub const land_colors: List<Text> = [
-  "#b5d19b", "#b9d39d", "#bed5a0", "#c4d8a4", "#cbdba9", "#d4dfaf", "#dde2b6", "#e5e4bc",
-  "#e8e1b8", "#e6dab0", "#e2d1a6", "#ddc79c", "#d7bd93", "#d0b28a", "#c9a782", "#c19c7a",
+  "#7fae72", "#86b377", "#8db87c", "#95bd82", "#9dc287", "#a8c98f", "#b5d198", "#c3d8a3",
+  "#d1deae", "#dde1b6", "#e3dcb0", "#e0d1a4", "#dac498", "#d3b78d", "#cbaa83", "#c19c7a",
 ]
 
 pub const sheltered_color = "#f6d47c"
