@@ -26,7 +26,7 @@ pub spec fn is_true_at(
 }
 
 // One outlook for each house, in the survey's order.
-pub fn outlooks(plain: Plain, flood: Flood, refuges: [Int]) -> List<Outlook> {
+fn outlooks(plain: Plain, flood: Flood, refuges: [Int]) -> List<Outlook> {
   claim result.map(outlook => outlook.house) == plain.houses
   claim every outlook in result {
     every level: Int { is_true_at(outlook, plain, flood, refuges, level) }
@@ -46,3 +46,21 @@ pub fn outlooks(plain: Plain, flood: Flood, refuges: [Int]) -> List<Outlook> {
     }
   })
 }
+
+// All that's worked out from a survey, before any river level is chosen.
+pub data Forecast { plain: Plain, flood: Flood, refuges: List<Int>, outlooks: List<Outlook> }
+
+pub fn Forecast.of(take plain: Plain) -> Forecast {
+  flood = Flood.of(plain)
+  refuges = walking.refuge_cells(plain, flood)
+  found = outlooks(plain, flood, refuges)
+  Forecast { plain, flood, refuges, outlooks: found }
+}
+
+pub fn Outlook.has_path(self, level: Int) -> Bool {
+  claim result == is_below(level, @path_lost)
+
+  @path_lost is some(lost) and level < lost
+}
+
+pub fn Outlook.is_floor_wet(self, level: Int) -> Bool { level >= @floor_wet }

@@ -3,12 +3,11 @@ import cli
 import io
 import system
 import ./flood { Flood }
-import ./houses
+import ./houses { Forecast }
 import ./picture
 import ./plain { Height, Plain }
 import ./report
 import ./survey
-import ./walking
 
 // Shows what each mark on a river gauge means for the plain around it.
 type Command =
@@ -42,25 +41,22 @@ fn print(text: Str) {
   }
 }
 
-fn save_maps(plain: Plain, levels: [Height], folder: Path) {
-  flood = Flood.of(plain)
+fn save_maps(forecast: Forecast, levels: [Height], folder: Path) {
   io.make_folders(folder)
   for level in Set.of(levels) {
-    io.save("{folder}/depth-{level}.svg", picture.depth_map(plain, flood, level))
+    io.save("{folder}/depth-{level}.svg", picture.depth_map(forecast, level))
   }
 }
 
 fn run(command: Command) {
   match command {
     :levels(file) => print(report.levels(Flood.of(read_plain(file))))
-    :houses(file) => {
-      plain = read_plain(file)
-      flood = Flood.of(plain)
-      print(report.house_list(houses.outlooks(plain, flood, walking.refuge_cells(plain, flood))))
-    }
+    :houses(file) => print(report.house_list(Forecast.of(read_plain(file)).outlooks))
     :maps(file, levels, destination) => {
-      plain = read_plain(file)
-      save_maps(plain, levels, destination.out.path()) catch e { fail Failure.write_failed("{e}") }
+      forecast = Forecast.of(read_plain(file))
+      save_maps(forecast, levels, destination.out.path()) catch e {
+        fail Failure.write_failed("{e}")
+      }
     }
   }
 }

@@ -1,7 +1,8 @@
 // Draws a depth map as SVG.
 import markup
-import ./flood { Flood }
+import unicode
 import ./grid { Grid, Point }
+import ./houses { Forecast, Outlook }
 import ./plain { Height, Line, Plain }
 import ./shades { Band, Shade }
 
@@ -12,7 +13,13 @@ const map_top = 84
 const map_width = 840
 const map_height = 560
 const key_left = 980
-const row_height = 22
+const row_height = 24
+
+// The houses are listed in columns under the map.
+const list_top = map_top + map_height + 30
+const list_columns = 3
+const list_column_width = 390
+const max_name_chars = 28
 
 // How each kind of line is drawn. The width and dashes are in pixels.
 table Pen   | color: Str | width: F64 | dashes: Str {
@@ -23,20 +30,30 @@ table Pen   | color: Str | width: F64 | dashes: Str {
   dot_rim   | "#27496b"  | 4.0        | "0.1 7"
 }
 
-pub fn depth_map(plain: Plain, flood: Flood, level: Height) -> Text {
-  cells = shades.shades(flood, level)
-  page_height = map_top + map_height + 30
+// How a house is marked.
+table Plight | color: Str | ink: Str  | label: Str {
+  safe       | "#ffffff"  | "#25313b" | "House with a dry path"
+  cut_off    | "#ff9d2e"  | "#25313b" | "House with no dry path"
+  floor_wet  | "#c81e2e"  | "#ffffff" | "House with a wet floor"
+}
+
+pub fn depth_map(forecast: Forecast, level: Height) -> Text {
+  plain = forecast.plain
+  cells = shades.shades(forecast.flood, level)
+  page_height = list_top + list_rows(forecast.outlooks) * row_height + 10
   heading = "{plain.title} with the river at {level} cm"
   page: Html = """
     <svg xmlns="http://www.w3.org/2000/svg" width="{page_width}" height="{page_height}" viewBox="0 0 {page_width} {page_height}" font-family="sans-serif" font-size="13" fill="#25313b">
     <title>{heading}</title>
     <rect width="100%" height="100%" fill="#fcfaf4"/>
     <text x="{map_left}" y="38" font-size="24" font-weight="bold">{heading}</text>
-    <text x="{map_left}" y="60" font-size="15">{summary(cells)}</text>
+    <text x="{map_left}" y="60" font-size="15">{summary(cells)} {house_summary(forecast.outlooks, level)}</text>
     <g transform="translate({map_left} {map_top})">
     {landscape(plain, cells, level)}
+    {village(forecast, level)}
     </g>
     {key()}
+    {house_list(forecast.outlooks, level)}
     </svg>
 
     """
@@ -93,6 +110,93 @@ fn Pen.draw(self, points: Str) -> Html {
   "<polyline points='{points}' fill='none' stroke='{@color}' stroke-width='{@width}' stroke-dasharray='{@dashes}' stroke-linecap='round' stroke-linejoin='round'/>\n"
 }
 
+fn village(forecast: Forecast, level: Height) -> List<Html> {
+  grid = forecast.plain.grid
+  var marks = List<Html>()
+  for cell in forecast.refuges {
+    place = Point { x: cell % grid.width, y: cell / grid.width }
+    marks.push("<g transform='translate({center(grid, place)})'>{refuge_symbol()}</g>\n")
+  }
+
+  // Houses that share a cell stand side by side.
+  var drawn_at = Map<Point, Int>()
+  for index, outlook in forecast.outlooks {
+    place = outlook.house.place
+    edit earlier = drawn_at.get_or_insert(place, 0)
+    symbol = house_symbol(plight_of(outlook, level), "{index + 1}")
+    marks.push(
+      "<g transform='translate({center(grid, place)}) translate({earlier * 22} -6) scale(1.2)'>{symbol}</g>\n"
+    )
+    earlier += 1
+  }
+
+  marks
+}
+
+fn plight_of(outlook: Outlook, level: Height) -> Plight {
+  if outlook.is_floor_wet(level) {
+    :floor_wet
+  } else if outlook.has_path(level) {
+    :safe
+  } else {
+    :cut_off
+  }
+}
+
+fn house_symbol(plight: Plight, number: Str) -> Html {
+  """
+    <path d="M-6 6v5M6 6v5M-8 6v-10l8 -6l8 6v10z" fill="{plight.color}" stroke="#25313b" stroke-width="1.3" stroke-linejoin="round"/>
+    <text y="3.5" font-size="9.5" font-weight="bold" text-anchor="middle" fill="{plight.ink}">{number}</text>
+    """
+}
+
+fn refuge_symbol() -> Html {
+  "<circle r='8' fill='#1c7c3c' stroke='#ffffff' stroke-width='1.5'/><path d='M-4.5 3.5l4.5 -8l4.5 8z' fill='#ffffff'/>"
+}
+
+fn list_rows(outlooks: [Outlook]) -> Int { outlooks.size.ceil_div(list_columns) }
+
+fn house_list(outlooks: [Outlook], level: Height) -> List<Html> {
+  rows = list_rows(outlooks)
+  var entries = List<Html>()
+  for index, outlook in outlooks {
+    entries.push(
+      labeled(
+        map_left + 14 + index / rows * list_column_width,
+        list_top + index % rows * row_height,
+        house_symbol(plight_of(outlook, level), "{index + 1}"),
+        "{shortened(outlook.house.name)}: {condition(outlook, level)}",
+      )
+    )
+  }
+
+  entries
+}
+
+fn shortened(name: Str) -> Text {
+  starts = unicode.char_indices(name).list()
+  if starts.size <= max_name_chars { name } else { "{name[..starts[max_name_chars - 1].0]}…" }
+}
+
+fn condition(outlook: Outlook, level: Height) -> Text {
+  path = if outlook.has_path(level) {
+    "path dry"
+  } else if outlook.path_lost is none {
+    "no path"
+  } else {
+    "path lost"
+  }
+
+  if outlook.is_floor_wet(level) { "{path}, floor wet" } else { path }
+}
+
+fn house_summary(outlooks: [Outlook], level: Height) -> Text {
+  if outlooks.is_empty() { return "" }
+  cut_off = outlooks.count(outlook => not outlook.has_path(level))
+  flooded = outlooks.count(outlook => outlook.is_floor_wet(level))
+  "Houses with no dry path: {cut_off} of {outlooks.size}. Wet floors: {flooded}."
+}
+
 fn summary(cells: [Shade]) -> Text {
   wet = cells.count(shade => shade is :water(_))
   "Water covers {wet.with_commas()} of {cells.size.with_noun("cell", "cells")}."
@@ -132,7 +236,12 @@ fn key() -> List<Html> {
   rows.push((Pen.path.draw(sample), "Footpath"))
   rows.push((Pen.boardwalk.draw(sample), "Boardwalk or bridge"))
   rows.push((dots(sample), "Any of those, under water"))
-  side_list(map_top, "Key", rows)
+  for plight in Plight.all { rows.push((house_symbol(plight, ""), "{plight.label}")) }
+  rows.push((refuge_symbol(), "Refuge, where the paths lead"))
+  List.filled_by(
+    rows.size,
+    at => labeled(key_left + 14, map_top + 8 + at * row_height, rows[at].0, rows[at].1),
+  )
 }
 
 fn swatch(color: Str) -> Html {
@@ -149,17 +258,7 @@ fn land_swatch() -> Html {
   "{stripes}"
 }
 
-// A heading, and below it a symbol and its words on each row. A symbol is centered on 0,0.
-fn side_list(top: Int, heading: Str, rows: [(Html, Text)]) -> List<Html> {
-  var parts: List<Html> = [
-    "<text x='{key_left}' y='{top + 10}' font-weight='bold'>{heading}</text>\n",
-  ]
-  for at, (symbol, words) in rows {
-    y = top + 6 + (at + 1) * row_height
-    parts.push(
-      "<g transform='translate({key_left + 14} {y})'>{symbol}<text x='22' y='4.5'>{words}</text></g>\n"
-    )
-  }
-
-  parts
+// The symbol is centered on 0,0, and is moved to x,y.
+fn labeled(x: Int, y: Int, symbol: Html, words: Str) -> Html {
+  "<g transform='translate({x} {y})'>{symbol}<text x='22' y='4.5'>{words}</text></g>\n"
 }
