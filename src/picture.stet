@@ -1,6 +1,7 @@
 // Draws a depth map as SVG.
 import markup
 import unicode
+import ./gauge
 import ./grid { Grid, Point }
 import ./houses { Forecast, Outlook }
 import ./plain { Height, Line, Plain }
@@ -52,6 +53,7 @@ pub fn depth_map(forecast: Forecast, level: Height) -> Text {
     {landscape(plain, cells, level)}
     {village(forecast, level)}
     </g>
+    <g transform="translate({map_left - 24} {map_top})">{gauge.draw(forecast, level, map_height)}</g>
     {key()}
     {house_list(forecast.outlooks, level)}
     </svg>
