@@ -115,7 +115,14 @@ fn Pen.draw(self, points: Str) -> Html {
 fn village(forecast: Forecast, level: Height) -> List<Html> {
   grid = forecast.plain.grid
   var marks = List<Html>()
-  for cell in forecast.refuges {
+  refuges = Set.of(forecast.refuges)
+  for cell in refuges {
+    // A level boardwalk can be one long refuge, which needs just one mark.
+    if grid.neighbors(cell)
+        .any(next => next is some(other) and other < cell and refuges.has(other)) {
+      continue
+    }
+
     place = Point { x: cell % grid.width, y: cell / grid.width }
     marks.push("<g transform='translate({center(grid, place)})'>{refuge_symbol()}</g>\n")
   }

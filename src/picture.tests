@@ -59,3 +59,7 @@ test "a long name is shortened to fit its column" {
   expect shortened("é".repeat(28)) == "é".repeat(28)
   expect shortened("é".repeat(29)) == "é".repeat(27) + "…"
 }
+
+test "a long refuge has one mark on the map, and one in the key" {
+  expect draw("river 1,1\nboardwalk 90 1,1 4,1\n0 0 0 0", 10).count(refuge_symbol().text()) == 2
+}
