@@ -1,0 +1,33 @@
+#!/bin/sh
+# Runs each command on a million cells, where the water has to wind through half a million of them.
+set -eu
+
+# Walls of 900 cm on every other row leave a gap at alternate ends. The last row is a footpath that
+# rises to a mound, and has a house on each of its other cells.
+awk 'BEGIN {
+  print "river 1,1"
+  print "path 1,1001 1000,1001"
+  for (x = 1; x < 1000; x++) print "house " x ",1001 " 300 + x " House " x
+  for (y = 1; y <= 1001; y++) {
+    for (x = 1; x <= 1000; x++) {
+      height = (x * 7 + y * 13) % 100
+      if (y % 2 == 0 && x != (y % 4 == 0 ? 1 : 1000)) height = 900
+      if (x == 500 && y == 501) height = 250
+      if (x == 1000 && y == 1001) height = 800
+      printf "%d ", height
+    }
+    print ""
+  }
+}' > survey.txt
+
+"$PROGRAM" levels survey.txt > levels
+test "$(wc -l < levels)" -eq 1003
+test "$(tail -n 1 levels | awk '{ print $1, $999, $1000 }')" = '251 251 801'
+
+"$PROGRAM" houses survey.txt > houses
+test "$(wc -l < houses)" -eq 1001
+test "$(tail -n 1 houses | tr -s ' ')" = '999 House 999 1299 251 251 1300'
+
+"$PROGRAM" maps survey.txt 250 251 --out maps
+grep -qF 'Water covers 250,749 of 1,001,000 cells.' maps/depth-250.svg
+grep -qF 'Water covers 501,499 of 1,001,000 cells.' maps/depth-251.svg
