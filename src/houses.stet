@@ -51,6 +51,17 @@ fn outlooks(plain: Plain, flood: Flood, refuges: [Int]) -> List<Outlook> {
 pub data Forecast { plain: Plain, flood: Flood, refuges: List<Int>, outlooks: List<Outlook> }
 
 pub fn Forecast.of(take plain: Plain) -> Forecast {
+  claim result.plain == old plain
+  claim result.flood.grid == result.plain.grid
+  claim result.flood.surface == result.plain.surface()
+  claim result.flood.river == result.plain.river_cells()
+  claim result.outlooks.map(outlook => outlook.house) == result.plain.houses
+  claim every outlook in result.outlooks {
+    every level: Int {
+      is_true_at(outlook, result.plain, result.flood, result.refuges, level)
+    }
+  }
+
   flood = Flood.of(plain)
   refuges = walking.refuge_cells(plain, flood)
   found = outlooks(plain, flood, refuges)

@@ -51,4 +51,10 @@ pub fn Plain.surface(self) -> List<Height> {
   surface
 }
 
-pub fn Plain.river_cells(self) -> List<Int> { @rivers.flat_map(river => copy river.cells) }
+pub fn Plain.river_cells(self) -> List<Int> {
+  claim every cell: Int {
+    result.has(cell) == any river in @rivers { river.cells.has(cell) }
+  }
+
+  @rivers.flat_map(river => copy river.cells)
+}
