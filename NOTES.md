@@ -22,3 +22,18 @@
    lost it while one is dry.
 6. Every house appears once in the list.
 7. Heights are whole centimeters, and nothing is rounded.
+
+## Other rules
+- Water and walkers move between cells that share an edge, never across a corner or off the map.
+- A line covers each cell that it passes through. At an exact corner it also takes the upper of the
+  two cells beside it, so a diagonal is a staircase.
+- The river's course is a source along its whole length, and isn't dug into the ground. An
+  embankment across it doesn't dam it.
+- An embankment never lowers the ground. Where embankments or footpaths overlap, the highest counts.
+- Footpaths join wherever their cells share an edge, whatever their heights.
+- A refuge stops counting once its own footpath is under water.
+- A survey is refused if two houses have the same name (ignoring case), a floor is under the ground,
+  a refuge isn't on a footpath, or a place is off the map.
+- Heights and levels have to be within 10,000 km of the gauge's zero.
+- Houses are numbered and listed in the survey's order. Under a map, a name is cut to 28 characters.
+- `maps` makes its folder if it's missing, and replaces an earlier map of the same level.
