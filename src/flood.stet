@@ -118,6 +118,7 @@ pub proof fn a_hollow_stays_dry(flood: Flood, hollow: [Int], cell: Size, level: 
 
   claim flood.depth(cell, level) == 0
 
+  // Water that starts outside the hollow never takes a step into it.
   prove every route: Route {
     if leads_to(flood.grid, route, flood.river, cell)
         and every step in route.cells { flood.surface[step] < level } {

@@ -34,8 +34,6 @@ pub fn least_costs(grid: Grid, costs: [Int?], starts: [Int]) -> List<Int?> {
 
   var best: List<Int?> = List.filled(costs.size, none), waiting = Heap<Visit>()
   for at, start in starts {
-    invariant best.size == costs.size
-    invariant are_real(grid, costs, starts, best, waiting.items())
     invariant are_started(costs, starts[..at], best)
     invariant every cell in 0..costs.size { is_waiting(best, waiting.items(), cell) }
 
@@ -47,9 +45,7 @@ pub fn least_costs(grid: Grid, costs: [Int?], starts: [Int]) -> List<Int?> {
 
   // Taking the cheapest first means that no cell's cost is ever improved, so each is visited once.
   loop {
-    invariant best.size == costs.size
     invariant are_real(grid, costs, starts, best, waiting.items())
-    invariant are_started(costs, starts, best)
     invariant every cell in 0..costs.size {
       is_waiting(best, waiting.items(), cell) or is_settled(grid, costs, best, cell)
     }
@@ -83,7 +79,6 @@ fn offer_neighbors(
   neighbors = grid.neighbors(visit.cell)
   for at, neighbor in neighbors {
     invariant only_improves(old best, old waiting.items(), best, waiting.items())
-    invariant are_real(grid, costs, starts, best, waiting.items())
     invariant every done in neighbors[..at] {
       if done is some(next) and costs[next] is some(cost) {
         at_most(best[next], max(visit.cost, cost))
@@ -91,7 +86,6 @@ fn offer_neighbors(
     }
 
     if neighbor is some(next) and costs[next] is some(cost) {
-      prove neighbors.has(next)
       proof extend_route(grid, costs, starts, visit.cell, visit.cost, next, max(visit.cost, cost))
       offer(edit best, edit waiting, next, max(visit.cost, cost))
     }

@@ -41,16 +41,7 @@ fn wet_underfoot_from(flood: Flood, footpaths: [Footpath]) -> List<Int?> {
   }
 
   var marks: List<Int?> = List.filled(flood.surface.size, none)
-  for at, footpath in footpaths {
-    invariant every cell, mark in marks {
-      every level: Int {
-        is_below(level, mark)
-          == any done in footpaths[..at] { keeps_feet_dry(flood, done, cell, level) }
-      }
-    }
-
-    add_footpath(edit marks, flood, footpath)
-  }
+  for footpath in footpaths { add_footpath(edit marks, flood, footpath) }
 
   marks
 }
@@ -103,10 +94,6 @@ pub fn cut_off_from(flood: Flood, footpaths: [Footpath], refuges: [Int]) -> List
       is_below(level, mark) == can_walk(flood, footpaths, refuges, cell, level)
     }
   } by {
-    prove if level < Int.max_value() {
-      is_below(level, mark) == search.is_reachable(flood.grid, costs, refuges, cell, -level - 1)
-    }
-
     walks_are_routes(flood, footpaths, costs, refuges, cell, level)
   }
 

@@ -79,7 +79,6 @@ proof fn extend_route(
   require 0 <= next < costs.size, share_edge(grid, end, next), at_most(costs[next], limit)
   claim is_reachable(grid, costs, starts, next, limit)
 
-  prove costs.size == grid.width * grid.height
   prove every route: Route {
     if leads_to(grid, route, starts, end)
         and every cell in route.cells { at_most(costs[cell], cost) } {
@@ -88,7 +87,6 @@ proof fn extend_route(
   } by {
     spec longer = Route { cells: route.cells + [next] }
     prove leads_to(grid, longer, starts, next)
-    prove every cell in longer.cells { at_most(costs[cell], limit) }
   }
 }
 
@@ -113,8 +111,6 @@ proof fn follow_route(
 
   if at > 0 {
     follow_route(grid, costs, starts, best, route, end, limit, at - 1)
-    prove is_settled(grid, costs, best, route.cells[at - 1])
-    prove share_edge(grid, route.cells[at - 1], route.cells[at])
   }
 }
 
@@ -134,7 +130,6 @@ proof fn settled_is_least(grid: Grid, costs: [Int?], starts: [Int], best: [Int?]
       at_most(best[end], limit) == is_reachable(grid, costs, starts, end, limit)
     }
   } by {
-    prove if at_most(best[end], limit) { is_reachable(grid, costs, starts, end, limit) }
     prove every route: Route {
       if leads_to(grid, route, starts, end)
           and every cell in route.cells { at_most(costs[cell], limit) } {
