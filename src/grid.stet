@@ -1,5 +1,7 @@
 // The map's cells, and the lines that are drawn across them.
 
+part proofs/grid
+
 // A cell's position, counted from 0 at the top left.
 pub data Point { x: Int, y: Int }
 
@@ -10,8 +12,12 @@ pub fn Grid.cell_count(self) -> Int { @width * @height }
 
 pub fn Grid.has(self, point: Point) -> Bool { 0 <= point.x < @width and 0 <= point.y < @height }
 
+pub spec fn number_of(grid: Grid, point: Point) -> Int { point.y * grid.width + point.x }
+
 pub fn Grid.cell_at(self, point: Point) -> Int {
   require @has(point)
+  claim result == number_of(self, point) and 0 <= result < @width * @height
+  claim result % @width == point.x and result / @width == point.y
 
   point.y * @width + point.x
 }
@@ -53,11 +59,59 @@ pub fn Grid.neighbors(self, cell: Size) -> [Int?; 4] {
   ]
 }
 
+// How far along a straight line a spot is.
+pub spec data Fraction { part: Int, whole: Int }
+
+// Whether the spot at `share` of the way between two cells' centers is inside the cell `place`, or
+// is exactly on one of its two lower corners. Distances are multiplied up to keep them whole.
+pub spec fn lands_on(from: Point, to: Point, share: Fraction, place: Point) -> Bool {
+  right = 2 * ((from.x - place.x) * share.whole + (to.x - from.x) * share.part)
+  below = 2 * ((from.y - place.y) * share.whole + (to.y - from.y) * share.part)
+  share.whole > 0
+    and 0 <= share.part <= share.whole
+    and ((right.abs() < share.whole and below.abs() < share.whole)
+      or (right.abs() == share.whole and below == share.whole))
+}
+
+pub spec fn passes_through(from: Point, to: Point, place: Point) -> Bool {
+  opaque
+  any share: Fraction { lands_on(from, to, share, place) }
+}
+
+// Whether a line that runs straight from each of these points to the next covers the cell.
+pub spec fn covers(line: [Point], place: Point) -> Bool {
+  line.has(place) or any at in 1..line.size { passes_through(line[at - 1], line[at], place) }
+}
+
+// Whether the line stays on the map, and `cells` are just the cells that it covers.
+pub spec fn is_drawing(grid: Grid, line: [Point], cells: [Int]) -> Bool {
+  (every cell in cells { 0 <= cell < grid.width * grid.height }) and every place: Point {
+    covers(line, place) == (grid.has(place) and cells.has(number_of(grid, place)))
+  }
+}
+
 // The cells under a line through these points. A cell may be listed more than once.
 pub fn Grid.cells_along(self, line: [Point]) -> List<Int> {
-  var cells = line.map(point => @cell_at(point))
+  claim is_drawing(self, line, result)
+
+  var places = copy line
   for at in 1..line.size {
-    for point in trace(line[at - 1], line[at]) { cells.push(@cell_at(point)) }
+    invariant every place: Point {
+      places.has(place)
+        == (line.has(place)
+          or any done in 1..at { passes_through(line[done - 1], line[done], place) })
+    }
+
+    places.append(trace(line[at - 1], line[at]))
+  }
+
+  cells = places.map(place => @cell_at(place))
+  prove every place: Point {
+    if @has(place) { cells.has(number_of(self, place)) == places.has(place) }
+  } by {
+    prove every other in places {
+      if number_of(self, other) == number_of(self, place) { other == place }
+    }
   }
 
   cells
@@ -68,6 +122,8 @@ pub fn Grid.cells_along(self, line: [Point]) -> List<Int> {
 // cell. Where the line goes exactly through a corner, it takes the upper cell, whichever end it's
 // drawn from. So a path that follows part of an embankment stays on its crest.
 fn trace(from: Point, to: Point) -> List<Point> {
+  claim every place: Point { result.has(place) == passes_through(from, to, place) }
+
   (top, bottom) = if from.y <= to.y { (from, to) } else { (to, from) }
   columns = (bottom.x - top.x).abs()
   rows = bottom.y - top.y
@@ -75,9 +131,22 @@ fn trace(from: Point, to: Point) -> List<Point> {
 
   var points: List<Point> = [top], across = 0, down = 0
   while across < columns or down < rows {
+    invariant is_step(columns, rows, across, down)
+    invariant every place: Point {
+      points.has(place)
+        == (is_on_stairs(top, bottom, place)
+          and (place.x - top.x).abs() + place.y - top.y <= across + down)
+    }
+
+    proof next_step(columns, rows, across, down)
     meets_side_first = (2 * across + 1) * rows <= (2 * down + 1) * columns
     if meets_side_first { across += 1 } else { down += 1 }
     points.push(Point { x: top.x + direction * across, y: top.y + down })
+  }
+
+  prove every place: Point { points.has(place) == passes_through(from, to, place) } by {
+    stairs_follow_line(top, bottom, place)
+    either_end(from, to, place)
   }
 
   points
