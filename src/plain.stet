@@ -1,5 +1,5 @@
 // What the teacher knows about the river plain.
-import ./grid { Grid, Point }
+import ./grid { Grid, Point, is_drawing, number_of }
 
 // Whole centimeters above the gauge's zero. The range is only there to rule out overflow.
 pub type Height = Int where -1_000_000_000 <= it <= 1_000_000_000
@@ -7,7 +7,15 @@ pub type Height = Int where -1_000_000_000 <= it <= 1_000_000_000
 // The points that a line was drawn through, and the cells that it covers.
 pub data Line { points: List<Point>, cells: List<Int> }
 
+pub spec fn Line.is_drawn_on(self, grid: Grid) -> Bool {
+  opaque
+  @points.size > 0 and is_drawing(grid, @points, @cells)
+}
+
 pub fn Line.through(grid: Grid, points: [Point]) -> Line {
+  require not points.is_empty()
+  claim result.points == points and result.is_drawn_on(grid)
+
   Line { points: copy points, cells: grid.cells_along(points) }
 }
 
@@ -27,6 +35,27 @@ pub data Plain {
   footpaths: List<Footpath> = [],
   refuges: List<Point> = [],
   houses: List<House> = [],
+}
+
+// Whether there's a height for each cell, and each line has the cells that its points call for.
+pub spec fn Plain.is_drawn(self) -> Bool {
+  @ground.size == @grid.width * @grid.height
+    and (every river in @rivers { river.is_drawn_on(@grid) })
+    and (every bank in @banks { bank.line.is_drawn_on(@grid) })
+    and every footpath in @footpaths { footpath.line.is_drawn_on(@grid) }
+}
+
+// Whether each house stands on the map above its ground, and each refuge is on a footpath.
+pub spec fn Plain.is_well_placed(self) -> Bool {
+  (every house in @houses {
+    @grid.has(house.place)
+      and @ground.get(number_of(@grid, house.place)) is some(ground)
+      and ground <= house.floor
+  })
+    and every refuge in @refuges {
+      @grid.has(refuge)
+        and any footpath in @footpaths { footpath.line.cells.has(number_of(@grid, refuge)) }
+    }
 }
 
 // The height of each cell, with the embankments built on it.

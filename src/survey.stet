@@ -10,6 +10,10 @@ pub data Mistake { line: Int?, message: Text }
 data Entry { line: Int, text: Str }
 
 pub fn parse(text: Str) -> Plain {
+  claim if succeeds {
+    result.is_drawn() and result.is_well_placed() and result.rivers.size > 0
+  }
+
   var rows = List<Entry>(), features = List<Entry>()
   for index, line in text.trim_prefix("\u{feff}").lines() {
     entry = Entry { line: index + 1, text: line.trim() }
@@ -24,7 +28,12 @@ pub fn parse(text: Str) -> Plain {
 
   // Refuges come last, since they're checked against the footpaths.
   features.sort_by(entry => entry.text.starts_with("refuge"))
-  for entry in features { entry.add_to(edit plain, edit house_names) }
+  for entry in features {
+    invariant plain.is_drawn() and plain.is_well_placed()
+
+    entry.add_to(edit plain, edit house_names)
+  }
+
   if plain.rivers.is_empty() {
     fail Mistake { line: none, message: "there's no river: add a line such as `river 1,5 20,7`" }
   }
@@ -33,10 +42,14 @@ pub fn parse(text: Str) -> Plain {
 }
 
 fn parse_ground(rows: [Entry]) -> Plain {
+  claim if succeeds { result.is_drawn() and result.is_well_placed() }
+
   first = rows.first() else fail Mistake { line: none, message: "there are no ground heights" }
   width = first.heights().size
   var ground = List<Height>()
-  for row in rows {
+  for at, row in rows {
+    invariant ground.size == at * width
+
     heights = row.heights()
     if heights.size != width {
       fail row.mistake(
@@ -60,6 +73,9 @@ fn Entry.heights(self) -> List<Height> {
 }
 
 fn Entry.add_to(self, edit plain: Plain, edit house_names: Set<Text>) {
+  claim if succeeds and (old plain).is_drawn() { plain.is_drawn() }
+  claim if succeeds and (old plain).is_well_placed() { plain.is_well_placed() }
+
   words = @text.words().list()
   grid = plain.grid
   match words {
@@ -139,6 +155,8 @@ fn parse_pair(word: Str) -> (Int, Int)? {
 }
 
 fn Entry.course(self, grid: Grid, words: [Str]) -> Line {
+  claim if succeeds { result.is_drawn_on(grid) }
+
   if words.is_empty() {
     fail @mistake("this needs at least one place, written COLUMN,ROW")
   }
