@@ -3,14 +3,14 @@
 part of grid
 
 // Whether the cell that's `across` and `down` from the top of a line is in its strip.
-spec fn is_step(columns: Int, rows: Int, across: Int, down: Int) -> Bool {
+pub spec fn is_step(columns: Int, rows: Int, across: Int, down: Int) -> Bool {
   drift = 2 * (across * rows - down * columns)
   0 <= across <= columns
     and 0 <= down <= rows
     and (columns + rows == 0 or -(columns + rows) < drift <= columns + rows)
 }
 
-spec fn is_on_stairs(top: Point, bottom: Point, place: Point) -> Bool {
+pub spec fn is_on_stairs(top: Point, bottom: Point, place: Point) -> Bool {
   across = if top.x <= bottom.x { place.x - top.x } else { top.x - place.x }
   is_step((bottom.x - top.x).abs(), bottom.y - top.y, across, place.y - top.y)
 }
@@ -24,7 +24,7 @@ proof fn next_step(columns: Int, rows: Int, across: Int, down: Int) {
   }
 }
 
-proof fn either_end(from: Point, to: Point, place: Point) {
+pub proof fn either_end(from: Point, to: Point, place: Point) {
   claim passes_through(from, to, place) == passes_through(to, from, place)
 
   prove every share: Fraction {
@@ -38,7 +38,7 @@ proof fn either_end(from: Point, to: Point, place: Point) {
   }
 }
 
-proof fn stairs_follow_line(top: Point, bottom: Point, place: Point) {
+pub proof fn stairs_follow_line(top: Point, bottom: Point, place: Point) {
   require top.y <= bottom.y
   claim is_on_stairs(top, bottom, place) == passes_through(top, bottom, place)
 
