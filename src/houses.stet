@@ -1,7 +1,7 @@
 // What the rising river does to each house.
 import ./flood { Flood, river_reaches }
 import ./plain { House, Plain }
-import ./walking { can_walk, is_below }
+import ./walking { are_the_refuges, can_walk, is_below }
 
 // The lowest river levels at which these things happen to a house.
 pub data Outlook {
@@ -55,6 +55,7 @@ pub fn Forecast.of(take plain: Plain) -> Forecast {
   claim result.flood.grid == result.plain.grid
   claim result.flood.surface == result.plain.surface()
   claim result.flood.river == result.plain.river_cells()
+  claim are_the_refuges(result.plain, result.flood, result.refuges)
   claim result.outlooks.map(outlook => outlook.house) == result.plain.houses
   claim every outlook in result.outlooks {
     every level: Int {

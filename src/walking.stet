@@ -1,9 +1,11 @@
 // How long each footpath still leads to a refuge.
 import graph
 import ./flood { Flood, river_reaches }
-import ./grid { Grid, Route, leads_to }
+import ./grid { Grid, Route, leads_to, number_of, share_edge }
 import ./plain { Footpath, Plain }
 import ./search
+
+part proofs/walking
 
 // Whether this footpath crosses the cell, and is out of the water there.
 spec fn keeps_feet_dry(flood: Flood, footpath: Footpath, cell: Int, level: Int) -> Bool {
@@ -33,6 +35,11 @@ pub spec fn is_below(level: Int, mark: Int?) -> Bool { mark is some(known) and l
 // For each cell, the lowest level at which all of its footpaths are wet, or none if it has none.
 fn wet_underfoot_from(flood: Flood, footpaths: [Footpath]) -> List<Int?> {
   claim result.size == flood.surface.size
+  claim every cell, mark in result { (mark is not none) == is_paved(footpaths, cell) }
+  claim every mark in result {
+    if mark is some(known) { known > -1_000_000_000 }
+  }
+
   claim every cell, mark in result {
     every level: Int {
       is_below(level, mark)
@@ -131,35 +138,134 @@ fn negated(numbers: [Int?]) -> List<Int?> {
   numbers.map(number => number.map(known => -known))
 }
 
-// The refuges that the survey names. If there are none, each network of footpaths leads to its own
-// cells that stay dry longest.
+pub spec fn is_paved(footpaths: [Footpath], cell: Int) -> Bool {
+  any footpath in footpaths { footpath.line.cells.has(cell) }
+}
+
+// Whether footpaths lead from one cell to the other, however wet they are.
+pub spec fn are_joined(grid: Grid, footpaths: [Footpath], from: Int, to: Int) -> Bool {
+  opaque
+  any route: Route {
+    leads_to(grid, route, [from], to) and every step in route.cells { is_paved(footpaths, step) }
+  }
+}
+
+pub spec fn is_dry_underfoot(flood: Flood, footpaths: [Footpath], cell: Int, level: Int) -> Bool {
+  any footpath in footpaths { keeps_feet_dry(flood, footpath, cell, level) }
+}
+
+// Whether the cell is on a footpath that's dry whenever any part of its network is.
+pub spec fn stays_dry_longest(flood: Flood, footpaths: [Footpath], cell: Int) -> Bool {
+  opaque
+  is_paved(footpaths, cell) and every other in 0..flood.surface.size {
+    if are_joined(flood.grid, footpaths, cell, other) {
+      every level: Int {
+        if is_dry_underfoot(flood, footpaths, other, level) {
+          is_dry_underfoot(flood, footpaths, cell, level)
+        }
+      }
+    }
+  }
+}
+
+// Whether these are the refuges that the survey names. If it names none, each network of footpaths
+// leads to its own cells that stay dry longest.
+pub spec fn are_the_refuges(plain: Plain, flood: Flood, refuges: [Int]) -> Bool {
+  every cell: Int {
+    refuges.has(cell)
+      == if plain.refuges.size > 0 {
+        any place in plain.refuges { number_of(plain.grid, place) == cell }
+      } else {
+        0 <= cell < flood.surface.size and stays_dry_longest(flood, plain.footpaths, cell)
+      }
+  }
+}
+
 pub fn refuge_cells(plain: Plain, flood: Flood) -> List<Int> {
+  claim are_the_refuges(plain, flood, result)
+
   if not plain.refuges.is_empty() { return plain.refuges.map(place => plain.grid.cell_at(place)) }
 
   marks = wet_underfoot_from(flood, plain.footpaths)
-  var refuges = List<Int>()
-  for network in networks(plain.grid, marks) {
-    last = network.filter_map(cell => marks[cell]).max()
-    refuges.append(network.filter(cell => marks[cell] == last))
+  refuges = peaks(flood.grid, marks)
+  prove every cell in 0..marks.size {
+    is_peak(flood.grid, marks, cell) == stays_dry_longest(flood, plain.footpaths, cell)
+  } by {
+    peaks_stay_dry_longest(flood, plain.footpaths, marks, cell)
   }
 
   refuges
 }
 
-// Groups the cells that have a mark, so that those that share an edge are together.
-fn networks(grid: Grid, marks: [Int?]) -> List<List<Int>> {
-  var groups = List<List<Int>>(), is_grouped = List.filled(marks.size, false)
-  for first, mark in marks {
-    if mark is none or is_grouped[first] { continue }
-    group = graph
-      .reachable([first], cell => {
-        grid.neighbors(cell).filter_map(next => next).filter(next => marks[next] is not none)
-      })
-      .keys()
+// The cells with the highest mark in each network, where cells that have a mark and share an edge
+// are in the same network.
+fn peaks(grid: Grid, marks: [Int?]) -> List<Int> {
+  require marks.size == grid.cell_count()
+  claim every cell: Int { result.has(cell) == is_peak(grid, marks, cell) }
 
-    for cell in group { is_grouped[cell] = true }
-    groups.push(group)
+  var found = List<Int>(), is_done = List.filled(marks.size, false)
+  for first, mark in marks {
+    invariant is_done.size == marks.size
+    invariant every cell in 0..first { marks[cell] is none or is_done[cell] }
+    invariant every cell: Int {
+      found.has(cell) == (is_peak(grid, marks, cell) and is_done.get(cell) == true)
+    }
+
+    if mark is none or is_done[first] { continue }
+    network = network_of(grid, marks, first)
+    found.append(peaks_of(proof_only(grid), marks, proof_only(first), network))
+    spec before = is_done
+    for at, cell in network {
+      invariant is_done.size == marks.size
+      invariant every other, done in is_done { done == (before[other] or network[..at].has(other)) }
+
+      is_done[cell] = true
+    }
   }
 
-  groups
+  found
+}
+
+fn peaks_of(
+  grid: ProofOnly<Grid>,
+  marks: [Int?],
+  first: ProofOnly<Int>,
+  network: [Int],
+) -> List<Int> {
+  proved require is_network(grid, marks, first, network)
+  claim every cell: Int {
+    result.has(cell) == (network.has(cell) and is_peak(grid, marks, cell))
+  }
+
+  last = network.filter_map(cell => marks[cell]).max()
+  prove every cell in network { (marks[cell] == last) == is_peak(grid, marks, cell) } by {
+    same_network(grid, marks, first, network, cell)
+  }
+
+  network.filter(cell => marks[cell] == last)
+}
+
+fn network_of(grid: Grid, marks: [Int?], first: Size) -> List<Int> {
+  require marks.size == grid.cell_count(), first < marks.size, marks[first] is not none
+  claim is_network(grid, marks, first, result)
+
+  network = graph.reachable([Int(first)], cell => marked_neighbors(grid, marks, cell)).keys()
+  prove is_searched(grid, marks, first, network)
+  prove every cell in network { is_marked(marks, cell) }
+  prove every cell in network { marked_neighbors(grid, marks, cell) returns _ }
+  prove every cell in network {
+    every next in marked_neighbors(grid, marks, cell) { network.has(next) }
+  }
+
+  proof search_finds_network(grid, marks, first, network)
+  network
+}
+
+fn marked_neighbors(grid: Grid, marks: [Int?], cell: Int) -> List<Int> {
+  require marks.size == grid.cell_count(), 0 <= cell < marks.size
+  claim every next: Int {
+    result.has(next) == (is_marked(marks, next) and share_edge(grid, cell, next))
+  }
+
+  grid.neighbors(cell).filter_map(next => next).filter(next => marks[next] is not none)
 }
