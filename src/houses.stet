@@ -1,7 +1,8 @@
 // What the rising river does to each house.
 import ./flood { Flood, river_reaches }
+import ./grid { number_of }
 import ./plain { House, Plain }
-import ./walking { are_the_refuges, can_walk, is_below }
+import ./walking { are_the_refuges, can_walk, is_below, is_paved }
 
 // The lowest river levels at which these things happen to a house.
 pub data Outlook {
@@ -18,7 +19,7 @@ pub spec fn is_true_at(
   refuges: [Int],
   level: Int,
 ) -> Bool {
-  cell = outlook.house.place.y * flood.grid.width + outlook.house.place.x
+  cell = number_of(flood.grid, outlook.house.place)
   is_reached = river_reaches(flood.grid, flood.surface, flood.river, cell, level)
   (level >= outlook.water_beneath) == is_reached
     and (level >= outlook.floor_wet) == (is_reached and level > outlook.house.floor)
@@ -60,6 +61,14 @@ pub fn Forecast.of(take plain: Plain) -> Forecast {
   claim every outlook in result.outlooks {
     every level: Int {
       is_true_at(outlook, result.plain, result.flood, result.refuges, level)
+    }
+  }
+
+  // If the survey names no refuge, no house on a footpath is listed as having no path.
+  claim every outlook in result.outlooks {
+    if result.plain.refuges.is_empty()
+        and is_paved(result.plain.footpaths, number_of(result.plain.grid, outlook.house.place)) {
+      outlook.path_lost is not none
     }
   }
 

@@ -1,8 +1,10 @@
 // What the teacher knows about the river plain.
 import ./grid { Grid, Point, is_drawing, number_of }
 
+pub const lowest_height = -1_000_000_000
+
 // Whole centimeters above the gauge's zero. The range is only there to rule out overflow.
-pub type Height = Int where -1_000_000_000 <= it <= 1_000_000_000
+pub type Height = Int where lowest_height <= it <= 1_000_000_000
 
 // The points that a line was drawn through, and the cells that it covers.
 pub data Line { points: List<Point>, cells: List<Int> }

@@ -2,7 +2,7 @@
 import graph
 import ./flood { Flood, river_reaches }
 import ./grid { Grid, Route, leads_to, number_of, share_edge }
-import ./plain { Footpath, Plain }
+import ./plain { Footpath, Plain, lowest_height }
 import ./search
 
 part proofs/walking
@@ -37,7 +37,7 @@ fn wet_underfoot_from(flood: Flood, footpaths: [Footpath]) -> List<Int?> {
   claim result.size == flood.surface.size
   claim every cell, mark in result { (mark is not none) == is_paved(footpaths, cell) }
   claim every mark in result {
-    if mark is some(known) { known > -1_000_000_000 }
+    if mark is some(known) { known > lowest_height }
   }
 
   claim every cell, mark in result {
@@ -184,6 +184,15 @@ pub spec fn are_the_refuges(plain: Plain, flood: Flood, refuges: [Int]) -> Bool 
 pub fn refuge_cells(plain: Plain, flood: Flood) -> List<Int> {
   claim are_the_refuges(plain, flood, result)
 
+  // If the survey names no refuge, nobody on a footpath is left without one to walk to.
+  claim if plain.refuges.is_empty() {
+    every cell in 0..flood.surface.size {
+      if is_paved(plain.footpaths, cell) {
+        can_walk(flood, plain.footpaths, result, cell, lowest_height)
+      }
+    }
+  }
+
   if not plain.refuges.is_empty() { return plain.refuges.map(place => plain.grid.cell_at(place)) }
 
   marks = wet_underfoot_from(flood, plain.footpaths)
@@ -192,6 +201,14 @@ pub fn refuge_cells(plain: Plain, flood: Flood) -> List<Int> {
     is_peak(flood.grid, marks, cell) == stays_dry_longest(flood, plain.footpaths, cell)
   } by {
     peaks_stay_dry_longest(flood, plain.footpaths, marks, cell)
+  }
+
+  prove every cell in 0..marks.size {
+    if is_paved(plain.footpaths, cell) {
+      can_walk(flood, plain.footpaths, refuges, cell, lowest_height)
+    }
+  } by {
+    walk_from_peak(flood, plain.footpaths, marks, refuges, cell)
   }
 
   refuges

@@ -152,7 +152,7 @@ proof fn found_is_linked(grid: Grid, marks: [Int?], first: Int, network: [Int], 
 spec fn are_marks_of(flood: Flood, footpaths: [Footpath], marks: [Int?]) -> Bool {
   marks.size == flood.surface.size and every cell, mark in marks {
     (mark is not none) == is_paved(footpaths, cell)
-      and (if mark is some(known) { known > Int.min_value() })
+      and (if mark is some(known) { known > lowest_height })
       and every level: Int {
         is_below(level, mark) == is_dry_underfoot(flood, footpaths, cell, level)
       }
@@ -187,4 +187,58 @@ proof fn peaks_stay_dry_longest(flood: Flood, footpaths: [Footpath], marks: [Int
   }
 
   prove if marks[cell] is some(own) { not is_dry_underfoot(flood, footpaths, cell, own) }
+}
+
+// Moving to ever higher marks in a network has to end at a peak.
+proof fn climb_to_peak(grid: Grid, marks: [Int?], cell: Int, from: Int) {
+  require marks.size == grid.width * grid.height
+  require is_marked(marks, from), are_linked(grid, marks, from, cell)
+  decreases Int.max_value() - (marks[from] else 0)
+  claim any peak in 0..marks.size {
+    is_peak(grid, marks, peak) and are_linked(grid, marks, peak, cell)
+  }
+
+  prove every other, mark in marks {
+    if are_linked(grid, marks, from, other) and not search.at_most(mark, marks[from] else 0) {
+      any peak in 0..marks.size {
+        is_peak(grid, marks, peak) and are_linked(grid, marks, peak, cell)
+      }
+    }
+  } by {
+    prove is_marked(marks, other)
+    link_to_itself(grid, marks, other)
+    share_links(grid, marks, other, from, other)
+    share_links(grid, marks, other, from, cell)
+    climb_to_peak(grid, marks, cell, other)
+  }
+}
+
+proof fn walk_from_peak(
+  flood: Flood,
+  footpaths: [Footpath],
+  marks: [Int?],
+  refuges: [Int],
+  cell: Int,
+) {
+  require are_marks_of(flood, footpaths, marks), is_marked(marks, cell)
+  require every peak in 0..marks.size {
+    if is_peak(flood.grid, marks, peak) { refuges.has(peak) }
+  }
+
+  claim can_walk(flood, footpaths, refuges, cell, lowest_height)
+
+  link_to_itself(flood.grid, marks, cell)
+  climb_to_peak(flood.grid, marks, cell, cell)
+  prove every step in 0..marks.size {
+    if is_marked(marks, step) { is_dry_underfoot(flood, footpaths, step, lowest_height) }
+  }
+
+  prove every peak in refuges {
+    every route: Route {
+      if is_trail(flood.grid, marks, route, peak, cell) {
+        leads_to(flood.grid, route, refuges, cell)
+          and can_walk(flood, footpaths, refuges, cell, lowest_height)
+      }
+    }
+  }
 }
