@@ -85,3 +85,15 @@ pub fn Outlook.has_path(self, level: Int) -> Bool {
 }
 
 pub fn Outlook.is_floor_wet(self, level: Int) -> Bool { level >= @floor_wet }
+
+// A floor is called wet exactly when the river has reached the house and is above the floor.
+pub proof fn wet_floors_are_under_water(forecast: Forecast, outlook: Outlook, level: Int) {
+  spec flood = forecast.flood
+  spec cell = number_of(flood.grid, outlook.house.place)
+
+  require is_true_at(outlook, forecast.plain, flood, forecast.refuges, level)
+
+  claim outlook.is_floor_wet(level)
+    == (level > outlook.house.floor
+      and river_reaches(flood.grid, flood.surface, flood.river, cell, level))
+}

@@ -1,11 +1,13 @@
 // Draws a depth map as SVG.
 import markup
 import unicode
+import ./flood { river_reaches }
 import ./gauge
-import ./grid { Grid, Point }
-import ./houses { Forecast, Outlook }
+import ./grid { Grid, Point, number_of }
+import ./houses { Forecast, Outlook, is_true_at }
 import ./plain { Height, Line, Plain }
 import ./shades { Band, Shade }
+import ./walking { can_walk }
 
 // The page's layout, in pixels. The map is scaled to fit its box, and the key is to its right.
 const page_width = 1290
@@ -149,6 +151,23 @@ fn plight_of(outlook: Outlook, level: Height) -> Plight {
     :safe
   } else {
     :cut_off
+  }
+}
+
+// A house's mark tells the truth about the water, as the key words it.
+pub proof fn marks_are_true(forecast: Forecast, outlook: Outlook, level: Height) {
+  spec flood = forecast.flood
+  spec cell = number_of(flood.grid, outlook.house.place)
+  spec is_wet = level > outlook.house.floor
+    and river_reaches(flood.grid, flood.surface, flood.river, cell, level)
+  spec has_way = can_walk(flood, forecast.plain.footpaths, forecast.refuges, cell, level)
+
+  require is_true_at(outlook, forecast.plain, flood, forecast.refuges, level)
+
+  claim match plight_of(outlook, level) {
+    :floor_wet => is_wet
+    :safe => not is_wet and has_way
+    :cut_off => not is_wet and not has_way
   }
 }
 

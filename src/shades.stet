@@ -45,10 +45,22 @@ spec fn is_in_band(depth: Int, band: Band) -> Bool {
   depth >= band.from and every other: Band { other.from <= band.from or depth < other.from }
 }
 
+// Whether the shade means what the map's key says that it does.
+spec fn suits(shade: Shade, flood: Flood, cell: Size, level: Height) -> Bool {
+  require cell < flood.surface.size
+
+  is_reached = river_reaches(flood.grid, flood.surface, flood.river, cell, level)
+  height = flood.surface[cell]
+  match shade {
+    :water(band) => is_reached and is_in_band(level - height, band)
+    :sheltered => not is_reached and height < level
+    :land(_) => not is_reached and height >= level
+  }
+}
+
 fn shade_of(flood: Flood, cell: Size, level: Height, lowest: Height, highest: Height) -> Shade {
   require cell < flood.surface.size
-  claim (result is :water(_)) == river_reaches(flood.grid, flood.surface, flood.river, cell, level)
-  claim if result is :water(band) { is_in_band(level - flood.surface[cell], band) }
+  claim suits(result, flood, cell, level)
 
   depth = flood.depth(cell, level)
   height = flood.surface[cell]
@@ -58,6 +70,24 @@ fn shade_of(flood: Flood, cell: Size, level: Height, lowest: Height, highest: He
 }
 
 pub fn shades(flood: Flood, level: Height) -> List<Shade> {
+  claim result.size == flood.surface.size
+  claim every cell, shade in result { suits(shade, flood, cell, level) }
+
+  // Each tint of land has a color, and higher land never looks lower.
+  claim every shade in result {
+    if shade is :land(tint) { 0 <= tint < land_colors.size }
+  }
+
+  claim every low, a in result {
+    every high, b in result {
+      if a is :land(low_tint)
+          and b is :land(high_tint)
+          and flood.surface[low] <= flood.surface[high] {
+        low_tint <= high_tint
+      }
+    }
+  }
+
   lowest = flood.surface.min() else panic("a grid has at least one cell")
   highest = flood.surface.max() else panic("a grid has at least one cell")
   List.filled_by(flood.surface.size, cell => shade_of(flood, cell, level, lowest, highest))
