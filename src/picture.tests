@@ -1,4 +1,5 @@
 import ./survey
+import ./svg { Picture, Shape, Spot }
 
 fn draw(text: Str, level: Height) -> Text { depth_map(Forecast.of(survey.parse(text)), level) }
 
@@ -62,4 +63,74 @@ test "a long name is shortened to fit its column" {
 
 test "a long refuge has one mark on the map, and one in the key" {
   expect draw("river 1,1\nboardwalk 90 1,1 4,1\n0 0 0 0", 10).count(refuge_symbol().text()) == 2
+}
+
+// The tests below read a map as a pupil would, by its key, and compare that with the forecast.
+
+type Step = Int where 0 <= it <= 8
+type Side = Int where 1 <= it <= 5
+
+// Heights go up by 50 cm, and the river is level with one of them or just above it, to make ties.
+data Terrain { width: Side, rows: Side, ground: [Step; 25], river: u8, stage: Step, is_above: Bool }
+
+fn Terrain.level(self) -> Height {
+  50 * @stage + if @is_above { 1 } else { 0 }
+}
+
+fn Terrain.cell(self, spot: u8) -> Int { Int(spot) % (@width * @rows) }
+
+fn Terrain.place(self, spot: u8) -> Text { "{@cell(spot) % @width + 1},{@cell(spot) / @width + 1}" }
+
+fn Terrain.forecast(self, features: Str) -> Forecast {
+  rows =
+    @ground[..@width * @rows].chunks(@width).map(row => row.map(step => "{50 * step}").join(" "))
+  Forecast.of(survey.parse("river {@place(@river)}\n{features}\n{rows.join("\n")}"))
+}
+
+// The middle of a cell on the page, going by where the ground is painted.
+fn middle(picture: Picture, width: Int, cell: Int) -> Spot {
+  ground = picture.shapes.first_where(shape => shape.is_cells()) else panic("there's no ground")
+  ground.on_page(F64(cell % width) + 0.5, F64(cell / width) + 0.5)
+}
+
+table words_for_depth(depth: Int) -> Str {
+  1..=15    => "1 to 15 cm: ankle deep"
+  16..=50   => "16 to 50 cm: knee deep"
+  51..=100  => "51 to 100 cm: waist deep"
+  101..=200 => "101 to 200 cm: up to head deep"
+  201..=350 => "201 to 350 cm"
+  else      => "over 350 cm"
+}
+
+fn color_for(picture: Picture, words: Str) -> Text { picture.symbol_for(words)[0].get("fill") }
+
+test "each cell is painted once, in the color that the key gives for it" (terrain: Terrain) {
+  (forecast, level) = (terrain.forecast(""), terrain.level())
+  picture = Picture.read(depth_map(forecast, level))
+  var wet = 0
+  for cell, height in forecast.flood.surface {
+    spot = middle(picture, terrain.width, cell)
+    expect F64(map_left) < spot.x < F64(map_left + map_width)
+    expect F64(map_top) < spot.y < F64(map_top + map_height)
+
+    colors = picture.colors_at(spot)
+    if level >= forecast.flood.wet_from(cell) {
+      expect colors == [color_for(picture, words_for_depth(level - height))]
+      wet += 1
+    } else if height < level {
+      expect colors == [color_for(picture, "Dry, though lower than the river")]
+    } else {
+      expect colors.size == 1 and shades.land_colors.has(colors[0])
+    }
+  }
+
+  expect picture.all("text")
+    .any(text => text.words.starts_with("Water covers {wet} of {forecast.flood.surface.size} "))
+}
+
+test "the key shows dry land from the color of the lowest to that of the highest" {
+  picture = Picture.read(draw("river 1,1\n0 900", 0))
+  stripes = picture.symbol_for("Dry land, from low to high").sorted_by(stripe => stripe.number("x"))
+  expect picture.colors_at(middle(picture, 2, 0)) == [stripes[0].get("fill")]
+  expect picture.colors_at(middle(picture, 2, 1)) == [stripes[stripes.size - 1].get("fill")]
 }

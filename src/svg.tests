@@ -1,0 +1,123 @@
+// Reads a picture back, so that tests can ask what someone would see at a spot on the page. It
+// knows just the parts of SVG that the maps use, and panics at any others.
+import html
+
+pub data Spot { x: F64, y: F64 }
+
+pub fn Spot.distance_to(self, other: Spot) -> F64 {
+  ((@x - other.x).powi(2) + (@y - other.y).powi(2)).sqrt()
+}
+
+// An element, with what it inherits from those around it.
+pub data Shape {
+  tag: html.Tag,
+  parent: Int = -1,
+  words: Text = "",
+  origin: Spot = Spot { x: 0.0, y: 0.0 },
+  scale: F64 = 1.0,
+  clipped_to: Text? = none,  // This is a reference such as url(#wet).
+  part_of_clip: Text? = none,
+}
+
+pub fn Shape.get(self, name: Str) -> Text { @tag.get(name) else "" }
+
+fn numbers(text: Str) -> List<F64> {
+  text.replace(",", " ").words().map(word => word.to_float() else panic("not a number: {word}"))
+}
+
+pub fn Shape.number(self, name: Str) -> F64 { numbers(@get(name)).first() else 0.0 }
+
+pub fn Shape.on_page(self, x: F64, y: F64) -> Spot {
+  Spot { x: @origin.x + x * @scale, y: @origin.y + y * @scale }
+}
+
+// The corners of a polyline.
+pub fn Shape.corners(self) -> List<Spot> {
+  numbers(@get("points")).chunks(2).map(pair => @on_page(pair[0], pair[1]))
+}
+
+pub fn Shape.is_cells(self) -> Bool { @get("shape-rendering") == "crispEdges" }
+
+// Whether a path of cells, whose pieces are like M3 0h2v1h-2z, covers the spot.
+fn Shape.covers(self, spot: Spot) -> Bool {
+  @get("d").split('M').list()[1..].any(piece => {
+    [x, y, width, height, back] = numbers(
+      piece.replace("h", " ").replace("v", " ").trim_suffix("z")
+    ) else panic("not a rectangle: {piece}")
+    if back != -width { panic("not a rectangle: {piece}") }
+    (low, high) = (@on_page(x, y), @on_page(x + width, y + height))
+    low.x < spot.x < high.x and low.y < spot.y < high.y
+  })
+}
+
+fn Shape.child(self, position: Int, tag: html.Tag) -> Shape {
+  var child = Shape { ..self, tag, parent: position, words: "" }
+  if tag.get("clip-path") is some(clip) { child.clipped_to = "{clip}" }
+  if tag.name == "clippath" { child.part_of_clip = "url(#{child.get("id")})" }
+  for step in (tag.get("transform") else "").split(')') {
+    (name, some(arguments)) = step.trim().cut('(') else continue
+    values = numbers(arguments)
+    match name {
+      "translate" => child.origin = child.on_page(values[0], values[1])
+      "scale" => child.scale *= values[0]
+      else => panic("an unknown transform: {name}")
+    }
+  }
+
+  child
+}
+
+// The shapes are in the order that they're drawn.
+pub data Picture { shapes: List<Shape> }
+
+pub fn Picture.read(source: Str) -> Picture {
+  var shapes: List<Shape> = [Shape { tag: html.Tag { name: "document" } }], open: List<Int> = [0]
+  for token in html.tokens(source) {
+    current = open[open.size - 1]
+    match token {
+      :start(tag) => {
+        if not tag.is_self_closing { open.push(shapes.size) }
+        shapes.push(shapes[current].child(current, tag))
+      }
+      :end(name) => {
+        if name != shapes[current].tag.name { panic("</{name}> closes nothing") }
+        _ = open.pop()
+      }
+      :text(words) => shapes[current].words.add(words)
+      :comment(_) => {}
+    }
+  }
+
+  if open.size != 1 { panic("an element isn't closed") }
+  Picture { shapes }
+}
+
+pub fn Picture.all(self, name: Str) -> List<Shape> {
+  @shapes.filter(shape => shape.tag.name == name)
+}
+
+// The colors of the cells at a spot, from the bottom layer up.
+pub fn Picture.colors_at(self, spot: Spot) -> List<Text> {
+  @shapes
+    .filter(shape => shape.is_cells() and shape.part_of_clip is none and shape.covers(spot))
+    .map(shape => shape.get("fill"))
+}
+
+// Whether the shape's clip lets it show at a spot.
+pub fn Picture.shows(self, shape: Shape, spot: Spot) -> Bool {
+  shape.clipped_to is none
+    or @shapes.any(
+      clip => clip.is_cells() and clip.part_of_clip == shape.clipped_to and clip.covers(spot)
+    )
+}
+
+// The shapes that are grouped with this one, including itself.
+pub fn Picture.group_of(self, member: Shape) -> List<Shape> {
+  @shapes.filter(shape => shape.parent == member.parent)
+}
+
+// The symbol that stands beside these words, in the key or in the list of houses.
+pub fn Picture.symbol_for(self, words: Str) -> List<Shape> {
+  [label] = @all("text").filter(text => text.words == words) else panic("not one label: {words}")
+  @group_of(label).filter(shape => shape.words != words)
+}
