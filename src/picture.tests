@@ -134,3 +134,136 @@ test "the key shows dry land from the color of the lowest to that of the highest
   expect picture.colors_at(middle(picture, 2, 0)) == [stripes[0].get("fill")]
   expect picture.colors_at(middle(picture, 2, 1)) == [stripes[stripes.size - 1].get("fill")]
 }
+
+data Home { spot: u8, floor: Step }
+data Way { from: u8, to: u8, deck: Step? }
+
+data Village { terrain: Terrain, homes: List<Home>, ways: List<Way>, names_refuge: Bool }
+  where homes.size <= 7, ways.size <= 3
+
+fn Village.forecast(self) -> Forecast {
+  var features = ""
+  for way in @ways {
+    kind = if way.deck is some(deck) { "boardwalk {50 * deck}" } else { "path" }
+    features.add("{kind} {@terrain.place(way.from)} {@terrain.place(way.to)}\n")
+    if @names_refuge { features.add("refuge {@terrain.place(way.to)}\n") }
+  }
+
+  for index, home in @homes {
+    floor = 50 * max(home.floor, @terrain.ground[@terrain.cell(home.spot)])
+    features.add("house {@terrain.place(home.spot)} {floor} Home {index}\n")
+  }
+
+  @terrain.forecast(features)
+}
+
+// The key's words for a house's mark, and the list's words for what has happened to it.
+fn words_for_house(outlook: Outlook, level: Int) -> (Text, Text) {
+  is_cut_off = level >= (outlook.path_lost else level)
+  path = if outlook.path_lost is none {
+    "no path"
+  } else if is_cut_off {
+    "path lost"
+  } else {
+    "path dry"
+  }
+
+  if level >= outlook.floor_wet { return ("House with a wet floor", "{path}, floor wet") }
+  (if is_cut_off { "House with no dry path" } else { "House with a dry path" }, path)
+}
+
+fn is_on_map(shape: Shape) -> Bool {
+  // Houses that share a cell may reach past the map's right edge, but aren't in the key's column.
+  shape.origin.y < F64(map_top + map_height) and shape.origin.x != F64(key_left + 14)
+}
+
+// The houses' numbers, in the order that they're drawn.
+fn numbers_on_map(picture: Picture) -> List<Shape> {
+  roof = picture.symbol_for("House with a dry path")[0].get("d")
+  picture.all("text").filter(text => is_on_map(text) and picture.group_of(text)[0].get("d") == roof)
+}
+
+fn expect_houses_to_be_shown(forecast: Forecast, level: Height) {
+  picture = Picture.read(depth_map(forecast, level))
+  (outlooks, width) = (forecast.outlooks, forecast.plain.grid.width)
+  numbers = numbers_on_map(picture)
+  expect numbers.map(number => number.words) == List.filled_by(outlooks.size, at => "{at + 1}")
+
+  var entries = List<Spot>()
+  for index, outlook in outlooks {
+    (meaning, news) = words_for_house(outlook, level)
+    (number, place) = (numbers[index], outlook.house.place)
+    expect picture.group_of(number)[0].get("fill") == color_for(picture, meaning)
+    expect number.get("fill") != color_for(picture, meaning)
+
+    // The stilts stand on the cell's middle, or beside the houses that are there already.
+    cell = middle(picture, width, place.y * width + place.x)
+    earlier = outlooks[..index].count(other => other.house.place == place)
+    expect number.origin.distance_to(Spot { x: cell.x + 22.0 * F64(earlier), y: cell.y - 6.0 })
+      < 0.1
+
+    [symbol, listed_number] =
+      picture.symbol_for("{outlook.house.name}: {news}") else panic("no house is beside its name")
+    expect listed_number.words == number.words and symbol.get("fill") == color_for(picture, meaning)
+    expect not is_on_map(symbol) and symbol.origin.x < F64(page_width)
+    expect symbol.origin.y + 11.0 < picture.all("svg")[0].number("height")
+    expect entries.all(other => other.distance_to(symbol.origin) >= 22.0)
+    entries.push(symbol.origin)
+  }
+
+  cut_off = outlooks.count(outlook => not words_for_house(outlook, level).1.starts_with("path dry"))
+  wet = outlooks.count(outlook => level >= outlook.floor_wet)
+  totals = "Houses with no dry path: {cut_off} of {outlooks.size}. Wet floors: {wet}."
+  expect outlooks.is_empty() or picture.all("text").any(text => text.words.ends_with(totals))
+}
+
+test "each house is on its own cell, with its number in the list and the key's mark" (
+  village: Village,
+) {
+  expect_houses_to_be_shown(village.forecast(), village.terrain.level())
+}
+
+test "the houses' marks change as the river rises" {
+  text = """
+    river 1,1
+    path 2,1 4,1 4,2
+    house 2,1 150 Ada
+    house 3,1 200 Bo
+    house 1,2 90 Cy
+    house 3,1 300 Di
+    0  50 100 300
+    20 90 300 400
+    """
+  expect_houses_to_be_shown(Forecast.of(survey.parse(text)), each(50, 51, 100, 101, 150, 151, 301))
+}
+
+test "the key gives each of its colors one meaning" {
+  expect Set.of(Plight.all.map(plight => "{plight.color}")).size == Plight.all.size
+  expect Set.of(Pen.all.map(pen => "{pen.color}")).size == Pen.all.size
+}
+
+test "only refuges are marked as refuges, and each is marked or is beside another" (
+  village: Village,
+) {
+  forecast = village.forecast()
+  grid = forecast.plain.grid
+  picture = Picture.read(depth_map(forecast, village.terrain.level()))
+  color = color_for(picture, "Refuge, where the paths lead")
+  marks = picture.all("circle").filter(circle => is_on_map(circle) and circle.get("fill") == color)
+  var shown = Set.of(forecast.refuges.filter(cell => {
+    marks.any(mark => mark.origin.distance_to(middle(picture, grid.width, cell)) < 0.1)
+  }))
+
+  expect shown.size == marks.size
+
+  // A mark stands for the whole stretch of refuge that it's on.
+  for _ in forecast.refuges {
+    for cell in forecast.refuges {
+      if grid.neighbors(cell).any(next => next is some(other) and shown.has(other)) {
+        shown.add(cell)
+      }
+    }
+  }
+
+  expect shown == Set.of(forecast.refuges)
+}
