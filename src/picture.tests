@@ -79,7 +79,11 @@ fn Terrain.level(self) -> Height {
 
 fn Terrain.cell(self, spot: u8) -> Int { Int(spot) % (@width * @rows) }
 
-fn Terrain.place(self, spot: u8) -> Text { "{@cell(spot) % @width + 1},{@cell(spot) / @width + 1}" }
+fn Terrain.point(self, spot: u8) -> Point {
+  Point { x: @cell(spot) % @width, y: @cell(spot) / @width }
+}
+
+fn Terrain.place(self, spot: u8) -> Text { "{@point(spot).x + 1},{@point(spot).y + 1}" }
 
 fn Terrain.forecast(self, features: Str) -> Forecast {
   rows =
@@ -266,4 +270,76 @@ test "only refuges are marked as refuges, and each is marked or is beside anothe
   }
 
   expect shown == Set.of(forecast.refuges)
+}
+
+type Work = path | boardwalk(Step) | bank(Step)
+type Course = List<u8> where 1 <= it.size <= 4
+
+// How a line looks, whatever its course.
+fn style(line: Shape) -> List<Text> {
+  ["stroke", "stroke-width", "stroke-dasharray", "fill"].map(name => line.get(name))
+}
+
+fn lines_on_map(picture: Picture) -> List<Shape> {
+  picture.all("polyline").filter(line => is_on_map(line))
+}
+
+test "a line follows its course, and is dotted just where it's under water" (
+  terrain: Terrain,
+  work: Work,
+  course: Course,
+) {
+  (keyword, meaning, top) = match work {
+    :path => ("path", "Footpath", -1)
+    :boardwalk(deck) => ("boardwalk {50 * deck}", "Boardwalk or bridge", 50 * deck)
+    :bank(crest) => ("bank {50 * crest}", "Embankment", 50 * crest)
+  }
+
+  forecast = terrain.forecast("{keyword} {course.map(spot => terrain.place(spot)).join(" ")}")
+  picture = Picture.read(depth_map(forecast, terrain.level()))
+  lines = lines_on_map(picture)
+  bends = ([course[0]] + course).map(spot => middle(picture, terrain.width, terrain.cell(spot)))
+  for line in lines {
+    expect line.corners().size == bends.size
+    for at, corner in line.corners() { expect corner.distance_to(bends[at]) < 0.1 }
+  }
+
+  for cell in Line.through(forecast.plain.grid, course.map(spot => terrain.point(spot))).cells {
+    is_under = terrain.level() >= forecast.flood.wet_from(cell) and terrain.level() > top
+    seen = lines.filter(line => picture.shows(line, middle(picture, terrain.width, cell)))
+    expect seen.map(style)
+      == picture.symbol_for(if is_under { "Any of those, under water" } else { meaning }).map(style)
+  }
+}
+
+test "a path is dotted in the river, and solid behind a ridge" {
+  picture = Picture.read(draw("river 1,1\npath 1,1 3,1\n0 300 0", 100))
+  for cell, dashes in ["0.1 7, 0.1 7", "none", "none"] {
+    seen = lines_on_map(picture).filter(line => picture.shows(line, middle(picture, 3, cell)))
+    expect seen.map(line => line.get("stroke-dasharray")).join(", ") == dashes
+  }
+}
+
+test "every line is drawn, over the ground and under the houses, with paths on top of banks" {
+  lines = "path 1,1 2,1\nbank 50 1,1 2,1\nboardwalk 70 1,2 2,2\nbank 60 2,2\npath 1,1 1,2"
+  picture = Picture.read(draw("river 1,1\n{lines}\nhouse 1,1 90 Ada\n0 0\n0 0", 0))
+  expect lines_on_map(picture)
+      .filter(line => picture.shows(line, middle(picture, 2, 0)))
+      .map(line => line.get("stroke"))
+    == [Pen.bank, :bank, :path, :boardwalk, :path].map(pen => "{pen.color}")
+
+  // The ground is layer 0, lines are 1 and houses are 2.
+  layers = picture.shapes.filter(is_on_map).filter_map(shape => {
+    if shape.is_cells() {
+      some(0)
+    } else if shape.tag.name == "polyline" {
+      some(1)
+    } else if shape.words == "1" {
+      some(2)
+    } else {
+      none
+    }
+  })
+
+  expect layers.is_sorted() and Set.of(layers).size == 3
 }
