@@ -11,6 +11,9 @@ data Scale { low: Int, high: Int, step: Int } where low < high, step > 0
 
 // The finest scale in steps of 1, 2 or 5 times a power of ten that covers both levels.
 fn Scale.covering(lowest: Int, highest: Int) -> Scale {
+  claim result.low <= lowest and highest < result.high
+  claim result.low % result.step == 0 and result.high % result.step == 0
+
   var power = 1
   loop {
     for step in [power, 2 * power, 5 * power] {
@@ -29,6 +32,10 @@ fn Scale.y(self, level: Int, height: Int) -> Int { (@high - level) * height / (@
 // It runs from zero to the highest floor or embankment, so it's the same on all of a survey's maps
 // unless the river is beyond that.
 fn scale_for(forecast: Forecast, level: Height) -> Scale {
+  claim result.low <= min(level, 0) and max(level, 0) < result.high
+  claim every outlook in forecast.outlooks { outlook.floor_wet < result.high }
+  claim every bank in forecast.plain.banks { bank.crest < result.high }
+
   floors = forecast.outlooks.map(outlook => outlook.floor_wet)
   crests = forecast.plain.banks.map(bank => Int(bank.crest))
   highest = (floors + crests).max() else 0

@@ -1,4 +1,6 @@
+import ./picture
 import ./survey
+import ./svg { Picture, Shape }
 
 test "the gauge reaches the highest floor, and grows for a river that's beyond it" {
   forecast = Forecast.of(survey.parse("river 1,1\nhouse 1,1 420 Ada\n0"))
@@ -11,4 +13,30 @@ test "the gauge reaches the highest floor, and grows for a river that's beyond i
 test "the water is always on the gauge" (level: Height, floor: Height) {
   forecast = Forecast.of(survey.parse("river 1,1\nhouse 1,1 {floor} Ada\n{floor}"))
   expect 0 <= scale_for(forecast, level).y(level, 500) <= 500
+}
+
+test "the map's gauge reads the river's level" (level: Height, floor: Height) {
+  forecast = Forecast.of(survey.parse("river 1,1\nhouse 1,1 {floor} Ada\n{floor}"))
+  map = Picture.read(picture.depth_map(forecast, level))
+  parts = map.symbol_for("cm")
+  [staff, water, _] = parts.filter(part => part.tag.name == "rect") else panic("there's no staff")
+  numbers = parts.filter(part => part.tag.name == "text")
+  (low, high) = (number_on(numbers[0]), number_on(numbers[numbers.size - 1]))
+  expect 2 <= numbers.size <= max_steps + 1 and low <= F64(level) < high
+
+  // Positions are in whole pixels, so each may be up to one from where it belongs.
+  for number in numbers {
+    y = staff.number("height") * (high - number_on(number)) / (high - low)
+    expect (number.number("y") - 4.0 - y).abs() < 1.0
+    expect parts.any(tick => tick.get("d") == "M-29 {number.number("y") - 4.0}h17")
+  }
+
+  expect (water.number("y") - staff.number("height") * (high - F64(level)) / (high - low)).abs()
+    < 1.0
+  expect water.number("y") + water.number("height") == staff.number("height")
+  expect parts.any(pointer => pointer.get("d").starts_with("M2 {water.number("y")}l"))
+}
+
+fn number_on(text: Shape) -> F64 {
+  text.words.to_float() else panic("not a number: {text.words}")
 }
