@@ -34,6 +34,7 @@
 - A refuge stops counting once its own footpath is under water.
 - A survey is refused if two houses have the same name (ignoring case), a floor is under the ground,
   a refuge isn't on a footpath, or a place is off the map.
+- A line of a survey ends at LF, CR LF or a lone CR.
 - Heights and levels have to be within 10,000 km of the gauge's zero.
 - Houses are numbered and listed in the survey's order. Under a map, a name is cut to 28 characters.
 - `maps` makes its folder if it's missing, and replaces an earlier map of the same level.

@@ -15,7 +15,8 @@ pub fn parse(text: Str) -> Plain {
   }
 
   var rows = List<Entry>(), features = List<Entry>()
-  for index, line in text.trim_prefix("\u{feff}").lines() {
+  lines = text.trim_prefix("\u{feff}").lines().flat_map(line => line.split('\r').list())
+  for index, line in lines {
     entry = Entry { line: index + 1, text: line.trim() }
     first = entry.text.get(0) else continue
     if first == '#' { continue }

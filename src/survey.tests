@@ -78,3 +78,11 @@ test "a damaged survey is read or refused, and never panics" (position: u16, new
   if new_byte is some(byte) { bytes[at] = byte } else { bytes.truncate(at) }
   _ = complaint(bytes.utf8_lossy())
 }
+
+// Some spreadsheets end a row with just a carriage return.
+test "a carriage return ends a line, so it can't hide a house or join two rows" {
+  plain = parse("1\t2\r3\t4\nriver 1,1\n# Houses\rhouse 1,1 5 Ada\rhouse 2,1 6 Bo")
+  expect plain.grid == Grid { width: 2, height: 2 }
+  expect plain.houses.map(house => house.name) == ["Ada", "Bo"]
+  expect complaint("1 2\r3 4\r\n5") == "3: this row has 1 height, but the first has 2"
+}
