@@ -70,6 +70,14 @@ test "maps saves a picture for each level" with scenarios {
   })
 }
 
+test "maps replaces an earlier map with the whole of the new one" with scenarios {
+  with_tool(() => {
+    write_file("depth-301.svg", "an earlier map")
+    expect run_command("maps village.txt 301 --out .") == CommandResult {}
+    expect read_file("depth-301.svg") == picture.depth_map(Forecast.of(survey.parse(village)), 301)
+  })
+}
+
 test "maps needs levels in whole centimeters, and a folder that it can write" with scenarios {
   with_tool(() => {
     expect run_command("maps village.txt {each("", "2.5", "1000000001")} --out maps").exit_code == 2
@@ -85,6 +93,13 @@ test "a mistake in the survey is reported with its line" with scenarios {
       exit_code: 1,
       stderr: "floodwater: bad.txt:2: `4.5` isn't a height in whole centimeters\n",
     }
+
+    write_file("bad.txt", "1 2\n")
+    expect run_command(each("levels bad.txt", "houses bad.txt", "maps bad.txt 5 --out maps"))
+      == CommandResult {
+        exit_code: 1,
+        stderr: "floodwater: bad.txt: there's no river: add a line such as `river 1,5 20,7`\n",
+      }
   })
 }
 

@@ -1,3 +1,5 @@
+import random
+
 const small = "1 2 3\n4 5 6\nriver 1,1 1,2\n"
 
 fn complaint(text: Str) -> Text {
@@ -85,4 +87,81 @@ test "a carriage return ends a line, so it can't hide a house or join two rows" 
   expect plain.grid == Grid { width: 2, height: 2 }
   expect plain.houses.map(house => house.name) == ["Ada", "Bo"]
   expect complaint("1 2\r3 4\r\n5") == "3: this row has 1 height, but the first has 2"
+}
+
+type Column = Int where 0 <= it <= 2
+type Row = Int where 0 <= it <= 1
+type Course = List<(Column, Row)> where 1 <= it.size <= 4
+
+type Feature =
+  | river(Course)
+  | bank(Height, Course)
+  | path(Course)
+  | boardwalk(Height, Course)
+  | house(Column, Row, Height)
+
+type Features = List<Feature> where it.size <= 12
+
+fn written(course: Course) -> Text { course.map(((x, y)) => "{x + 1},{y + 1}").join(" ") }
+
+fn drawn(grid: Grid, course: Course) -> Line {
+  Line.through(grid, course.map(((x, y)) => Point { x, y }))
+}
+
+test "all that's written is read, exactly and in order" (
+  ground: [Height; 6],
+  features: Features,
+  seed: u8,
+) {
+  grid = Grid { width: 3, height: 2 }
+  var expected = Plain { grid, ground: copy ground[..], rivers: [drawn(grid, [(2, 1)])] }
+  var lines: List<Text> = ["river 3,2"]
+  for index, feature in features {
+    match feature {
+      :river(course) => {
+        lines.push("river {written(course)}")
+        expected.rivers.push(drawn(grid, course))
+      }
+      :bank(crest, course) => {
+        lines.push("bank {crest} {written(course)}")
+        expected.banks.push(Bank { crest, line: drawn(grid, course) })
+      }
+      :path(course) => {
+        lines.append(["refuge {written([course[0]])}", "path {written(course)}"])
+        expected.footpaths.push(Footpath { deck: none, line: drawn(grid, course) })
+        expected.refuges.push(Point { x: course[0].0, y: course[0].1 })
+      }
+      :boardwalk(deck, course) => {
+        lines.push("boardwalk {deck} {written(course)}")
+        expected.footpaths.push(Footpath { deck, line: drawn(grid, course) })
+      }
+      :house(x, y, height) => {
+        floor = max(height, ground[3 * y + x])
+        lines.push("house {written([(x, y)])} {floor} No. {index}")
+        expected.houses.push(House { name: "No. {index}", place: Point { x, y }, floor })
+      }
+    }
+  }
+
+  // The rows of ground go anywhere among the other lines.
+  var rng = random.new(seed), at = 0
+  for row in ground.chunks(3) {
+    at += rng.below(lines.size - at + 1)
+    lines.insert(at, row.map(height => "{height}").join([" ", "\t", ",", ", "][rng.below(4)]))
+    at += 1
+  }
+
+  expect parse(lines.join(["\n", "\r\n", "\r", "\n\n# house 1,1 5 Gone\n"][rng.below(4)]))
+    == expected
+}
+
+test "a height that isn't whole is refused wherever it's written" {
+  height = each("7.0", "7.5", "1e2", "7cm", "0x10", "1_000")
+  line = each("{height} 1 2", "bank {height} 1,1", "boardwalk {height} 1,1", "house 1,1 {height} A")
+  expect complaint(small + line) == "4: `{height}` isn't a height in whole centimeters"
+}
+
+test "each kind of line says how it's written" {
+  keyword = each("title", "bank", "boardwalk", "refuge", "house")
+  expect complaint(small + keyword).contains(" as `{keyword} ")
 }

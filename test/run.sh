@@ -22,6 +22,12 @@ printf 'river 1,1\n0 300 50\n' > survey.txt
 expect_exit 0 "$PROGRAM" levels survey.txt
 expect_text out '1  301  301'
 
+# Output that can't be written is never passed off as a whole list.
+if [ -w /dev/full ]; then
+  expect_exit 3 sh -c '"$PROGRAM" houses survey.txt > /dev/full'
+  expect_text err 'the output is incomplete'
+fi
+
 expect_exit 2 "$PROGRAM" levels missing
 expect_text err 'no such file or folder'
 
