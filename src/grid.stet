@@ -105,16 +105,7 @@ pub fn Grid.cells_along(self, line: [Point]) -> List<Int> {
     places.append(trace(line[at - 1], line[at]))
   }
 
-  cells = places.map(place => @cell_at(place))
-  prove every place: Point {
-    if @has(place) { cells.has(number_of(self, place)) == places.has(place) }
-  } by {
-    prove every other in places {
-      if number_of(self, other) == number_of(self, place) { other == place }
-    }
-  }
-
-  cells
+  places.map(place => @cell_at(place))
 }
 
 // Returns each cell that the straight line between two cells' centers passes through. Each shares
@@ -131,6 +122,7 @@ fn trace(from: Point, to: Point) -> List<Point> {
 
   var points: List<Point> = [top], across = 0, down = 0
   while across < columns or down < rows {
+    // The latest cell is always in the strip along the line.
     invariant is_step(columns, rows, across, down)
     invariant every place: Point {
       points.has(place)

@@ -85,7 +85,5 @@ pub proof fn a_diamond_has_an_inside(place: Point) {
 
   require place.x.abs() + place.y.abs() != 5
 
-  claim is_inside(diamond, place) == (place.x.abs() + place.y.abs() < 5) by {
-    unfold is_inside(diamond, place) 5
-  }
+  claim is_inside(diamond, place) == (place.x.abs() + place.y.abs() < 5)
 }

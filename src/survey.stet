@@ -29,11 +29,7 @@ pub fn parse(text: Str) -> Plain {
 
   // Refuges come last, since they're checked against the footpaths.
   features.sort_by(entry => entry.text.starts_with("refuge"))
-  for entry in features {
-    invariant plain.is_drawn() and plain.is_well_placed()
-
-    entry.add_to(edit plain, edit house_names)
-  }
+  for entry in features { entry.add_to(edit plain, edit house_names) }
 
   if plain.rivers.is_empty() {
     fail Mistake { line: none, message: "there's no river: add a line such as `river 1,5 20,7`" }
@@ -48,9 +44,7 @@ fn parse_ground(rows: [Entry]) -> Plain {
   first = rows.first() else fail Mistake { line: none, message: "there are no ground heights" }
   width = first.heights().size
   var ground = List<Height>()
-  for at, row in rows {
-    invariant ground.size == at * width
-
+  for row in rows {
     heights = row.heights()
     if heights.size != width {
       fail row.mistake(

@@ -222,7 +222,6 @@ fn peaks(grid: Grid, marks: [Int?]) -> List<Int> {
 
   var found = List<Int>(), is_done = List.filled(marks.size, false)
   for first, mark in marks {
-    invariant is_done.size == marks.size
     invariant every cell in 0..first { marks[cell] is none or is_done[cell] }
     invariant every cell: Int {
       found.has(cell) == (is_peak(grid, marks, cell) and is_done.get(cell) == true)
@@ -233,7 +232,6 @@ fn peaks(grid: Grid, marks: [Int?]) -> List<Int> {
     found.append(peaks_of(proof_only(grid), marks, proof_only(first), network))
     spec before = is_done
     for at, cell in network {
-      invariant is_done.size == marks.size
       invariant every other, done in is_done { done == (before[other] or network[..at].has(other)) }
 
       is_done[cell] = true
@@ -243,6 +241,7 @@ fn peaks(grid: Grid, marks: [Int?]) -> List<Int> {
   found
 }
 
+// The cells with the highest mark in one network.
 fn peaks_of(
   grid: ProofOnly<Grid>,
   marks: [Int?],

@@ -69,10 +69,7 @@ proof fn spot_is_in_strip(columns: Int, rows: Int, across: Int, down: Int, share
 
   claim is_step(columns, rows, across, down)
 
-  spec drift = 2 * (across * rows - down * columns)
-  prove drift * share.whole == below * columns - right * rows
+  // The cell's drift from the line comes from the spot's offsets, each at most half a cell.
+  prove 2 * (across * rows - down * columns) * share.whole == below * columns - right * rows
   prove -share.whole * columns <= below * columns <= share.whole * columns
-  prove -share.whole * rows <= right * rows <= share.whole * rows
-  prove if columns > 0 { -share.whole * columns < below * columns }
-  prove if columns == 0 and rows > 0 { right == 0 }
 }

@@ -9,12 +9,6 @@ spec fn place_of(grid: Grid, cell: Int) -> Point {
   Point { x: cell % grid.width, y: cell / grid.width }
 }
 
-proof fn cell_of(grid: Grid, place: Point) {
-  require grid.has(place)
-  claim 0 <= number_of(grid, place) < grid.width * grid.height
-  claim place_of(grid, number_of(grid, place)) == place
-}
-
 // A line that crosses a row between two cells' centers passes through one of them.
 proof fn step_right(from: Point, to: Point, a: Point, b: Point) {
   require b.x == a.x + 1, b.y == a.y
@@ -39,6 +33,8 @@ proof fn step_down(from: Point, to: Point, a: Point, b: Point) {
 
   either_end(from, to, a)
   either_end(from, to, b)
+
+  // It doesn't matter which end the line was drawn from.
   if from.y <= to.y {
     step_down_from_top(from, to, a, b)
   } else {
@@ -89,10 +85,15 @@ proof fn step_keeps_its_side(outline: [Point], a: Point, b: Point) {
   require not covers(outline, a), not covers(outline, b)
   claim is_inside(outline, a) == is_inside(outline, b)
 
-  if a.x < b.x { outline_step_right(outline, a, b) }
-  if b.x < a.x { outline_step_right(outline, b, a) }
-  if a.y < b.y { outline_step_down(outline, a, b) }
-  if b.y < a.y { outline_step_down(outline, b, a) }
+  // The step goes to the right or the left.
+  if a.y == b.y {
+    if a.x < b.x { outline_step_right(outline, a, b) } else { outline_step_right(outline, b, a) }
+  }
+
+  // Or it goes down or up.
+  if a.x == b.x {
+    if a.y < b.y { outline_step_down(outline, a, b) } else { outline_step_down(outline, b, a) }
+  }
 }
 
 proof fn route_keeps_its_side(grid: Grid, outline: [Point], cells: [Int], at: Int) {
@@ -162,7 +163,6 @@ proof fn no_route_crosses(
   require is_built(grid, surface, outline, level), are_across(grid, sources, outline, place)
   claim not river_reaches(grid, surface, sources, number_of(grid, place), level)
 
-  cell_of(grid, place)
   prove every route: Route {
     if leads_to(grid, route, sources, number_of(grid, place)) {
       any cell in route.cells { surface[cell] >= level }

@@ -101,16 +101,10 @@ proof fn same_network(grid: Grid, marks: [Int?], first: Int, network: [Int], cel
 
   link_to_itself(grid, marks, cell)
   share_links(grid, marks, cell, first, cell)
+
+  // Any two cells of the network are linked by way of the first.
   prove every other in network { are_linked(grid, marks, cell, other) } by {
     share_links(grid, marks, cell, first, other)
-  }
-
-  prove every other in 0..marks.size {
-    every route: Route {
-      if is_trail(grid, marks, route, cell, other) {
-        every at in 0..route.cells.size { network.has(route.cells[at]) }
-      }
-    }
   }
 }
 
@@ -159,18 +153,6 @@ spec fn are_marks_of(flood: Flood, footpaths: [Footpath], marks: [Int?]) -> Bool
   }
 }
 
-proof fn links_are_footpaths(
-  flood: Flood,
-  footpaths: [Footpath],
-  marks: [Int?],
-  from: Int,
-  to: Int,
-) {
-  require are_marks_of(flood, footpaths, marks)
-  claim are_linked(flood.grid, marks, from, to) == are_joined(flood.grid, footpaths, from, to)
-  claim if are_linked(flood.grid, marks, from, to) { is_marked(marks, to) }
-}
-
 proof fn peaks_stay_dry_longest(flood: Flood, footpaths: [Footpath], marks: [Int?], cell: Int) {
   require are_marks_of(flood, footpaths, marks), 0 <= cell < marks.size
   claim is_peak(flood.grid, marks, cell) == stays_dry_longest(flood, footpaths, cell)
@@ -178,15 +160,11 @@ proof fn peaks_stay_dry_longest(flood: Flood, footpaths: [Footpath], marks: [Int
   prove every other in 0..marks.size {
     are_linked(flood.grid, marks, cell, other) == are_joined(flood.grid, footpaths, cell, other)
       and if are_linked(flood.grid, marks, cell, other) { is_marked(marks, other) }
-  } by {
-    links_are_footpaths(flood, footpaths, marks, cell, other)
   }
 
   prove every other, mark in marks {
     if mark is some(known) { is_dry_underfoot(flood, footpaths, other, known - 1) }
   }
-
-  prove if marks[cell] is some(own) { not is_dry_underfoot(flood, footpaths, cell, own) }
 }
 
 // Moving to ever higher marks in a network has to end at a peak.
@@ -205,10 +183,8 @@ proof fn climb_to_peak(grid: Grid, marks: [Int?], cell: Int, from: Int) {
       }
     }
   } by {
-    prove is_marked(marks, other)
     link_to_itself(grid, marks, other)
     share_links(grid, marks, other, from, other)
-    share_links(grid, marks, other, from, cell)
     climb_to_peak(grid, marks, cell, other)
   }
 }
