@@ -35,6 +35,9 @@
 - A survey is refused if two houses have the same name (ignoring case), a floor is under the ground,
   a refuge isn't on a footpath, or a place is off the map.
 - A line of a survey ends at LF, CR LF or a lone CR.
+- A floor is checked against the surveyed ground, so one that's under an embankment's crest is
+  accepted. It gets wet when water covers that embankment.
+- A refuge of several cells that share edges may have just one mark on the map.
 - Heights and levels have to be within 10,000 km of the gauge's zero.
 - Houses are numbered and listed in the survey's order. Under a map, a name is cut to 28 characters.
 - `maps` makes its folder if it's missing, and replaces an earlier map of the same level.

@@ -59,19 +59,51 @@ refuge with dry feet. If you name no refuge, each network of footpaths leads to 
 stays dry longest. A house that no footpath joins to a refuge is listed with "no path".
 
 ## What's proved
-For every plain and every river level:
+These hold for every survey that's accepted, and every river level.
+
+**Lines**
+- A river, embankment or footpath covers exactly the cells that its line passes through, and the
+  upper cells where it goes exactly through a corner.
+- An embankment raises its own cells to its crest, and changes no other ground.
+
+**Water**
 - A cell is wet exactly when water can get there from the river, across the edges of cells that are
-  all lower than the river. Its depth is the river's level less its height, and it's given the
-  color band for that depth.
+  all lower than the river. Its depth is the river's level less its height.
+- A ring of embankment has no gap, whatever its shape. If the whole river is on one side of it,
+  every cell on the other side is dry until the river is above the crest. (If a ring crosses itself,
+  each crossing of it changes sides.) The same goes for a wall that's made of several embankments
+  and high ground, or that runs from one edge of the map to another.
 - A hollow with no river in it stays dry until the water tops the cells along its edges, even where
-  those only touch at their corners. An embankment's cells are at least as high as its crest.
+  those only touch at their corners.
 - Raising the river never dries a cell, or makes it shallower.
+
+**Houses**
+- Each house that was read has one entry in the results, in order.
 - A floor is wet exactly when water has reached its cell and is above it.
 - A house has its path exactly when a dry way along footpaths joins it to a refuge.
-- Each house that was read from the survey has one entry in the results, in order.
+- The refuges are exactly those that were read. If there are none, they're exactly the cells of each
+  network of footpaths that stay dry longest, and then no house on a footpath has "no path".
+- There's a river, every place is on the map, no floor is under the surveyed ground, and every named
+  refuge is on a footpath.
 
-These are only tested: reading the survey (which refuses a height that isn't whole), finding the
-cells under a line (so that a drawn embankment has no gaps), choosing the refuges, and writing the
-results out as lists and pictures. The list is compared with a model that raises the river a
-centimeter at a time, and a script runs each command on a million cells. That every cell is reached
-at some level is checked at run time.
+**What's chosen for the map**
+- A wet cell gets the band for its depth. A dry cell is "Dry, though lower than the river" exactly
+  when that's so, and is otherwise land. Higher land never gets a lower tint.
+- A house gets the mark for a wet floor if it has one, and otherwise the true one of "a dry path" and
+  "no dry path".
+- The gauge's scale takes in zero and the river's level, and reaches above every floor and crest.
+
+The proofs start from what the survey was read as, and stop at those results. They don't say that
+the program finishes or never panics. That every cell is reached at some level is checked at run
+time.
+
+## What's only tested
+- **Reading the survey:** that a good one is accepted and its numbers are read exactly, and that a
+  height that isn't whole or a repeated name is refused. Generated surveys are written and read back.
+- **Printing the lists.** The list of houses is compared with a model that raises the river a
+  centimeter at a time, and the levels with the proved ones.
+- **Drawing the map.** Tests read the SVG of generated villages back, and go by its own key. They
+  check each cell's color, each house's place, number and mark, the refuges, where lines are solid or
+  dotted, and what the gauge reads. No test shows it in a browser, so overlapping symbols or words
+  wouldn't be noticed.
+- **The command:** its files, messages and exit codes. A script runs each command on a million cells.

@@ -1,8 +1,8 @@
 // The promise about hollows, in terms of the lines that the teacher draws. Nothing here is run.
 import ./flood { Flood, river_reaches }
 import ./grid {
-  either_end, stairs_follow_line, Fraction, Grid, Point, Route, covers, lands_on, leads_to,
-  number_of, passes_through, share_edge,
+  Grid, Point, Route, covers, either_end, leads_to, number_of, passes_through, share_edge,
+  stairs_follow_line,
 }
 import ./plain { Bank, Height, Plain }
 
