@@ -89,6 +89,13 @@ test "a carriage return ends a line, so it can't hide a house or join two rows" 
   expect complaint("1 2\r3 4\r\n5") == "3: this row has 1 height, but the first has 2"
 }
 
+// A word processor writes one of these for a new line that isn't a new paragraph.
+test "a soft line break can't hide a house or an embankment" {
+  plain = parse(small + "house 1,1 5 Ada\u{2028}house 2,1 6 Bo\n# Banks\u{b}bank 300 2,1 2,2")
+  expect plain.houses.map(house => house.name) == ["Ada", "Bo"]
+  expect plain.banks.size == 1
+}
+
 type Column = Int where 0 <= it <= 2
 type Row = Int where 0 <= it <= 1
 type Course = List<(Column, Row)> where 1 <= it.size <= 4
