@@ -96,6 +96,23 @@ test "a soft line break can't hide a house or an embankment" {
   expect plain.banks.size == 1
 }
 
+// All that Unicode calls a mandatory break, in section 5.1 of its line breaking algorithm.
+const line_ends: List<Text> = [
+  "\n",
+  "\r\n",
+  "\r",
+  "\u{b}",
+  "\u{c}",
+  "\u{85}",
+  "\u{2028}",
+  "\u{2029}",
+]
+
+test "a mistake is on the line where an editor shows it" {
+  (first, second) = (each(line_ends), each(line_ends))
+  expect complaint("1 2{first}# Next{second}3") == "3: this row has 1 height, but the first has 2"
+}
+
 type Column = Int where 0 <= it <= 2
 type Row = Int where 0 <= it <= 1
 type Course = List<(Column, Row)> where 1 <= it.size <= 4
@@ -158,8 +175,15 @@ test "all that's written is read, exactly and in order" (
     at += 1
   }
 
-  expect parse(lines.join(["\n", "\r\n", "\r", "\n\n# house 1,1 5 Gone\n"][rng.below(4)]))
-    == expected
+  // Each line ends in its own way, and may be followed by a blank line and a comment.
+  var text = ""
+  for line in lines {
+    end = line_ends[rng.below(line_ends.size)]
+    text.add(line + end)
+    if rng.below(4) == 0 { text.add("{end}# house 1,1 5 Gone{end}") }
+  }
+
+  expect parse(text) == expected
 }
 
 test "a height that isn't whole is refused wherever it's written" {
