@@ -34,7 +34,8 @@
 - A refuge stops counting once its own footpath is under water.
 - A survey is refused if two houses have the same name (ignoring case), a floor is under the ground,
   a refuge isn't on a footpath, or a place is off the map.
-- A line of a survey ends at LF, CR LF or a lone CR.
+- A line of a survey ends at any of Unicode's line breaks: LF, CR LF, CR, a vertical tab, a form
+  feed, U+0085, U+2028 or U+2029.
 - A floor is checked against the surveyed ground, so one that's under an embankment's crest is
   accepted. It gets wet when water covers that embankment.
 - A refuge of several cells that share edges may have just one mark on the map.

@@ -15,7 +15,8 @@ pub fn parse(text: Str) -> Plain {
   }
 
   var rows = List<Entry>(), features = List<Entry>()
-  lines = text.trim_prefix("\u{feff}").lines().flat_map(line => line.split('\r').list())
+  lines =
+    text.trim_prefix("\u{feff}").lines().flat_map(line => unicode.split_where(line, ends_line))
   for index, line in lines {
     entry = Entry { line: index + 1, text: line.trim() }
     first = entry.text.get(0) else continue
@@ -36,6 +37,11 @@ pub fn parse(text: Str) -> Plain {
   }
 
   plain
+}
+
+// The characters besides LF that Unicode calls a line break.
+fn ends_line(c: Char) -> Bool {
+  c is '\r' | '\u{b}' | '\u{c}' | '\u{85}' | '\u{2028}' | '\u{2029}'
 }
 
 fn parse_ground(rows: [Entry]) -> Plain {
