@@ -113,6 +113,15 @@ test "a mistake is on the line where an editor shows it" {
   expect complaint("1 2{first}# Next{second}3") == "3: this row has 1 height, but the first has 2"
 }
 
+test "a spreadsheet's error in the first column doesn't make its row a comment" {
+  expect complaint("river 1,1\n0,0,0\n#N/A,300,300\n0,0,0")
+    == "3: `#N/A` isn't a height in whole centimeters"
+}
+
+test "an empty cell between tabs doesn't move the heights after it" {
+  expect complaint("river 1,1\n0\t\t300\t5\n0\t90\t\t5") == "2: a height is missing"
+}
+
 type Column = Int where 0 <= it <= 2
 type Row = Int where 0 <= it <= 1
 type Course = List<(Column, Row)> where 1 <= it.size <= 4
