@@ -122,6 +122,35 @@ test "an empty cell between tabs doesn't move the heights after it" {
   expect complaint("river 1,1\n0\t\t300\t5\n0\t90\t\t5") == "2: a height is missing"
 }
 
+// What spreadsheets save for a cell that has no number, in several languages.
+const non_heights: List<Text> = [
+  "", " ", "-", "?", "NaN", "#N/A", "#REF!", "#DIV/0!", "#NAME?", "#NV", "#¡VALOR!", "#Н/Д",
+]
+
+test "a sheet with cells that have no height is refused, wherever they are" {
+  (separator, gap) = (each(",", "\t"), each(non_heights))
+  for gaps in 1..1 << 9 {
+    cells = List.filled_by(9, cell => if (gaps >> cell) % 2 == 1 { gap } else { "{cell}" })
+    rows = cells.chunks(3).map(row => row.join(separator))
+
+    // Tabs with no height after them can't be told from a blank line, or from a narrower sheet.
+    if rows.any(row => row.is_blank()) or rows.all(row => row.trim_chars(" ").ends_with("\t")) {
+      continue
+    }
+
+    expect complaint("river 1,1\n{rows.join("\n")}") != "accepted"
+  }
+}
+
+test "a comment needs no space, and can hide a row or number the columns" {
+  comment = each("#", "#HOUSES", "#NB check this", "#7 8 9", "#-7,8,9", "#\t2\t3", "### ### ###")
+  expect parse(small + comment) == parse(small)
+}
+
+test "rows with spaces can be lined up with tabs, and any row can end with one" {
+  expect parse("\t1 2\t\t3\n4\t5\t6\t\n\t\t\nriver 1,1 1,2") == parse(small)
+}
+
 type Column = Int where 0 <= it <= 2
 type Row = Int where 0 <= it <= 1
 type Course = List<(Column, Row)> where 1 <= it.size <= 4
