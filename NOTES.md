@@ -36,6 +36,11 @@
   a refuge isn't on a footpath, or a place is off the map.
 - A line of a survey ends at any of Unicode's line breaks: LF, CR LF, CR, a vertical tab, a form
   feed, U+0085, U+2028 or U+2029.
+- A row is refused if it has an empty cell before a comma, or before a tab if no spaces separate its
+  heights. A line of nothing but tabs is blank, and tabs at the end of a row are ignored.
+- A line that starts with `#` is a comment, unless it looks like a row that starts with a
+  spreadsheet's error, such as `#N/A`: as many cells as the map is wide, a capital in the first, and
+  no small letters. That's refused.
 - A floor is checked against the surveyed ground, so one that's under an embankment's crest is
   accepted. It gets wet when water covers that embankment.
 - A refuge of several cells that share edges may have just one mark on the map.

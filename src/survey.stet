@@ -6,7 +6,7 @@ import ./plain { Bank, Footpath, Height, House, Line, Plain }
 // `line` counts from 1, and is none if the mistake is that something is missing.
 pub data Mistake { line: Int?, message: Text }
 
-// A line of the survey that isn't blank or a comment.
+// A line of the survey that isn't blank.
 data Entry { line: Int, text: Str }
 
 pub fn parse(text: Str) -> Plain {
@@ -14,18 +14,26 @@ pub fn parse(text: Str) -> Plain {
     result.is_drawn() and result.is_well_placed() and result.rivers.size > 0
   }
 
-  var rows = List<Entry>(), features = List<Entry>()
+  var rows = List<Entry>(), features = List<Entry>(), comments = List<Entry>()
   lines =
     text.trim_prefix("\u{feff}").lines().flat_map(line => unicode.split_where(line, ends_line))
   for index, line in lines {
     entry = Entry { line: index + 1, text: line.trim() }
     first = entry.text.get(0) else continue
-    if first == '#' { continue }
-    if first.is_letter() { features.push(entry) } else { rows.push(entry) }
+    if first == '#' {
+      comments.push(entry)
+    } else if first.is_letter() {
+      features.push(entry)
+    } else {
+      // A tab at the start of a row follows an empty cell, so it isn't trimmed.
+      rows.push(Entry { ..entry, text: line.trim_end() })
+    }
   }
 
   // The ground comes first, wherever it's written, since the features are checked against it.
   var plain = parse_ground(rows)
+  for entry in comments { entry.check_comment(plain.grid) }
+
   var house_names = Set<Text>()
 
   // Refuges come last, since they're checked against the footpaths.
@@ -64,12 +72,23 @@ fn parse_ground(rows: [Entry]) -> Plain {
   Plain { grid: Grid { width, height: rows.size }, ground, rivers: [] }
 }
 
-// A row with commas is split only at those, so that an empty cell or a decimal comma is noticed.
-fn Entry.heights(self) -> List<Height> {
-  if @text.has(',') {
-    @text.split(',').map(word => @height(word.trim()))
-  } else {
-    @text.words().map(word => @height(word))
+// A row is split at each comma, so that an empty cell or a decimal comma is noticed. With no
+// commas, it's likewise split at each tab, unless spaces separate some of its heights.
+fn Entry.cells(self) -> List<Str> {
+  if @text.has(',') { return @text.split(',').map(cell => cell.trim()) }
+  cells = @text.split('\t').map(cell => cell.trim())
+  if cells.any(cell => cell.has(' ')) { @text.words().list() } else { cells }
+}
+
+fn Entry.heights(self) -> List<Height> { @cells().map(cell => @height(cell)) }
+
+// A row that starts with a spreadsheet's error, such as #N/A, mustn't pass for a comment. Those
+// errors vary with the language, but they're always in capitals.
+fn Entry.check_comment(self, grid: Grid) {
+  cells = @cells()
+  has_capital = cells[0] != unicode.lower(cells[0])
+  if cells.size == grid.width and has_capital and @text == unicode.upper(@text) {
+    fail @not_a_height(cells[0])
   }
 }
 
@@ -137,8 +156,12 @@ fn Entry.check_floor(self, plain: Plain, house: House) {
 
 fn Entry.height(self, word: Str) -> Height {
   if word.is_empty() { fail @mistake("a height is missing") }
-  number = word.to_int() else fail @mistake("`{word}` isn't a height in whole centimeters")
+  number = word.to_int() else fail @not_a_height(word)
   Height.of(number) else fail @mistake("`{word}` is more than 10,000 km from the gauge's zero")
+}
+
+fn Entry.not_a_height(self, word: Str) -> Mistake {
+  @mistake("`{word}` isn't a height in whole centimeters")
 }
 
 fn Entry.point(self, grid: Grid, word: Str) -> Point {
