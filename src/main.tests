@@ -78,6 +78,18 @@ test "maps replaces an earlier map with the whole of the new one" with scenarios
   })
 }
 
+test "maps never saves over the survey" with scenarios {
+  with_tool(() => {
+    write_file("depth-301.svg", village)
+    result = run_command("maps depth-301.svg 100 301 --out .")
+    expect read_file("depth-301.svg") == village and read_file("depth-100.svg") is none
+    expect result == CommandResult {
+      exit_code: 3,
+      stderr: "floodwater: the map for 301 cm would replace the survey\n",
+    }
+  })
+}
+
 test "maps needs levels in whole centimeters, and a folder that it can write" with scenarios {
   with_tool(() => {
     expect run_command("maps village.txt {each("", "2.5", "1000000001")} --out maps").exit_code == 2
