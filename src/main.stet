@@ -41,10 +41,18 @@ fn print(text: Str) {
   }
 }
 
-fn save_maps(forecast: Forecast, levels: [Height], folder: Path) {
+fn map_path(folder: Path, level: Height) -> Path { "{folder}/depth-{level}.svg" }
+
+fn save_maps(forecast: Forecast, levels: [Height], folder: Path, survey_path: Path) {
   io.make_folders(folder)
+  for level in levels {
+    if io.is_same_file(survey_path, map_path(folder, level)) {
+      fail Failure.write_failed("the map for {level} cm would replace the survey")
+    }
+  }
+
   for level in Set.of(levels) {
-    io.save("{folder}/depth-{level}.svg", picture.depth_map(forecast, level))
+    io.save(map_path(folder, level), picture.depth_map(forecast, level))
   }
 }
 
@@ -54,7 +62,7 @@ fn run(command: Command) {
     :houses(file) => print(report.house_list(Forecast.of(read_plain(file)).outlooks))
     :maps(file, levels, destination) => {
       forecast = Forecast.of(read_plain(file))
-      save_maps(forecast, levels, destination.out.path()) catch e {
+      save_maps(forecast, levels, destination.out.path(), file.path()) catch io.Error(e) {
         fail Failure.write_failed("{e}")
       }
     }
