@@ -65,6 +65,11 @@ test "a long refuge has one mark on the map, and one in the key" {
   expect draw("river 1,1\nboardwalk 90 1,1 4,1\n0 0 0 0", 10).count(refuge_symbol().text()) == 2
 }
 
+test "a long refuge that runs up to the right has one mark too" {
+  svg = draw("river 1,1\nboardwalk 90 1,3 3,1\n0 0 0\n0 0 0\n0 0 0", 10)
+  expect svg.count(refuge_symbol().text()) == 2
+}
+
 // The tests below read a map as a pupil would, by its key, and compare that with the forecast.
 
 type Step = Int where 0 <= it <= 8
