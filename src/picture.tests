@@ -251,7 +251,7 @@ test "the key gives each of its colors one meaning" {
   expect Set.of(Pen.all.map(pen => "{pen.color}")).size == Pen.all.size
 }
 
-test "only refuges are marked as refuges, and each is marked or is beside another" (
+test "only refuges are marked as refuges, and each stretch of them is marked once" (
   village: Village,
 ) {
   forecast = village.forecast()
@@ -259,22 +259,24 @@ test "only refuges are marked as refuges, and each is marked or is beside anothe
   picture = Picture.read(depth_map(forecast, village.terrain.level()))
   color = color_for(picture, "Refuge, where the paths lead")
   marks = picture.all("circle").filter(circle => is_on_map(circle) and circle.get("fill") == color)
-  var shown = Set.of(forecast.refuges.filter(cell => {
+  marked = Set.of(forecast.refuges.filter(cell => {
     marks.any(mark => mark.origin.distance_to(middle(picture, grid.width, cell)) < 0.1)
   }))
 
-  expect shown.size == marks.size
+  expect marked.size == marks.size
 
-  // A mark stands for the whole stretch of refuge that it's on.
-  for _ in forecast.refuges {
-    for cell in forecast.refuges {
-      if grid.neighbors(cell).any(next => next is some(other) and shown.has(other)) {
-        shown.add(cell)
+  for start in forecast.refuges {
+    var stretch = Set.of([start])
+    for _ in forecast.refuges {
+      for cell in forecast.refuges {
+        if grid.neighbors(cell).any(next => next is some(other) and stretch.has(other)) {
+          stretch.add(cell)
+        }
       }
     }
-  }
 
-  expect shown == Set.of(forecast.refuges)
+    expect stretch.intersection(marked).size == 1
+  }
 }
 
 type Work = path | boardwalk(Step) | bank(Step)
