@@ -43,7 +43,7 @@
   no small letters. That's refused.
 - A floor is checked against the surveyed ground, so one that's under an embankment's crest is
   accepted. It gets wet when water covers that embankment.
-- A refuge of several cells that share edges may have just one mark on the map.
+- A refuge of several cells that share edges has just one mark on the map.
 - Heights and levels have to be within 10,000 km of the gauge's zero.
 - Houses are numbered and listed in the survey's order. Under a map, a name is cut to 28 characters.
 - `maps` makes its folder if it's missing, and replaces an earlier map of the same level. If a map

@@ -1,4 +1,5 @@
 // Draws a depth map as SVG.
+import graph
 import markup
 import unicode
 import ./flood { river_reaches }
@@ -114,18 +115,26 @@ fn Pen.draw(self, points: Str) -> Html {
   "<polyline points='{points}' fill='none' stroke='{@color}' stroke-width='{@width}' stroke-dasharray='{@dashes}' stroke-linecap='round' stroke-linejoin='round'/>\n"
 }
 
+// A level boardwalk can be one long refuge, which needs just one mark. That's on its first cell.
+fn refuges_to_mark(grid: Grid, cells: [Int]) -> List<Point> {
+  var unmarked = Set.of(cells), places = List<Point>()
+  for first in cells.sorted() {
+    if not unmarked.has(first) { continue }
+    places.push(Point { x: first % grid.width, y: first / grid.width })
+    stretch = graph.reachable([first], cell => {
+      grid.neighbors(cell).filter_map(next => next).filter(next => unmarked.has(next))
+    })
+
+    for cell in stretch { _ = unmarked.swap_remove(cell) }
+  }
+
+  places
+}
+
 fn village(forecast: Forecast, level: Height) -> List<Html> {
   grid = forecast.plain.grid
   var marks = List<Html>()
-  refuges = Set.of(forecast.refuges)
-  for cell in refuges {
-    // A level boardwalk can be one long refuge, which needs just one mark.
-    if grid.neighbors(cell)
-        .any(next => next is some(other) and other < cell and refuges.has(other)) {
-      continue
-    }
-
-    place = Point { x: cell % grid.width, y: cell / grid.width }
+  for place in refuges_to_mark(grid, forecast.refuges) {
     marks.push("<g transform='translate({center(grid, place)})'>{refuge_symbol()}</g>\n")
   }
 
