@@ -246,6 +246,18 @@ test "the houses' marks change as the river rises" {
   expect_houses_to_be_shown(Forecast.of(survey.parse(text)), each(50, 51, 100, 101, 150, 151, 301))
 }
 
+test "on a fine map, a house with a wet floor isn't hidden behind its neighbor" {
+  text = "river 1,1\nhouse 1,70 5 Wet\nhouse 1,71 90 Dry\n" + "0\n".repeat(140)
+  [wet, dry] = numbers_on_map(Picture.read(draw(text, 10))) else panic("there aren't two houses")
+  expect wet.origin.distance_to(dry.origin) >= 22.0
+}
+
+test "houses that share a cell at the map's edge stay out of the key" {
+  houses = List.filled_by(5, at => "house 210,1 90 Door {at}\n").join("")
+  numbers = numbers_on_map(Picture.read(draw("river 1,1\n{houses}" + "0 ".repeat(210), 10)))
+  expect numbers.size == 5 and numbers.all(number => number.origin.x <= F64(map_left + map_width))
+}
+
 test "the key gives each of its colors one meaning" {
   expect Set.of(Plight.all.map(plight => "{plight.color}")).size == Plight.all.size
   expect Set.of(Pen.all.map(pen => "{pen.color}")).size == Pen.all.size
