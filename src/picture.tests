@@ -182,8 +182,28 @@ fn words_for_house(outlook: Outlook, level: Int) -> (Text, Text) {
 }
 
 fn is_on_map(shape: Shape) -> Bool {
-  // Houses that share a cell may reach past the map's right edge, but aren't in the key's column.
-  shape.origin.y < F64(map_top + map_height) and shape.origin.x != F64(key_left + 14)
+  shape.origin.y < F64(map_top + map_height) and shape.origin.x < F64(key_left)
+}
+
+// Where a house's stilts stand, going by its number.
+fn foot_of(number: Shape) -> Spot { Spot { x: number.origin.x, y: number.origin.y + 6.0 } }
+
+// The spot that a symbol stands for, which is its own unless a thin line leads from it to another.
+fn spot_meant(picture: Picture, foot: Spot) -> Spot {
+  for line in picture.all("line").filter(is_on_map) {
+    if line.on_page(line.number("x1"), line.number("y1")).distance_to(foot) < 0.1 {
+      return line.on_page(line.number("x2"), line.number("y2"))
+    }
+  }
+
+  foot
+}
+
+fn refuges_on_map(picture: Picture) -> List<Spot> {
+  color = color_for(picture, "Refuge, where the paths lead")
+  picture.all("circle")
+    .filter(circle => is_on_map(circle) and circle.get("fill") == color)
+    .map(circle => circle.origin)
 }
 
 // The houses' numbers, in the order that they're drawn.
@@ -205,11 +225,11 @@ fn expect_houses_to_be_shown(forecast: Forecast, level: Height) {
     expect picture.group_of(number)[0].get("fill") == color_for(picture, meaning)
     expect number.get("fill") != color_for(picture, meaning)
 
-    // The stilts stand on the cell's middle, or beside the houses that are there already.
+    // The stilts stand on the cell's middle, unless an earlier house is in the way.
     cell = middle(picture, width, place.y * width + place.x)
-    earlier = outlooks[..index].count(other => other.house.place == place)
-    expect number.origin.distance_to(Spot { x: cell.x + 22.0 * F64(earlier), y: cell.y - 6.0 })
-      < 0.1
+    expect spot_meant(picture, foot_of(number)).distance_to(cell) < 0.1
+    expect foot_of(number).distance_to(cell) < 0.1
+      or numbers[..index].any(other => foot_of(other).distance_to(cell) < 36.0)
 
     [symbol, listed_number] =
       picture.symbol_for("{outlook.house.name}: {news}") else panic("no house is beside its name")
@@ -258,6 +278,42 @@ test "houses that share a cell at the map's edge stay out of the key" {
   expect numbers.size == 5 and numbers.all(number => number.origin.x <= F64(map_left + map_width))
 }
 
+// Houses and a refuge on a dozen cells at one end of a map, whose cells may be small.
+data Hamlet { homes: List<u8>, refuge: u8, shape: u8, is_at_far_end: Bool } where homes.size <= 7
+
+fn Hamlet.forecast(self) -> Forecast {
+  (width, rows) = [(4, 3), (30, 3), (60, 3), (210, 3), (4, 40), (4, 140)][Int(@shape) % 6]
+  (left, top) = if @is_at_far_end { (width - 3, rows - 2) } else { (1, 1) }
+  places = List.filled_by(12, at => "{left + at % 4},{top + at / 4}")
+  var text = "river 1,1\npath {places[Int(@refuge) % 12]}\n"
+  for index, home in @homes {
+    text.add("house {places[Int(home) % 12]} {index} Home {index}\n")
+  }
+
+  Forecast.of(survey.parse(text + ("0 ".repeat(width) + "\n").repeat(rows)))
+}
+
+test "in a crowd, each symbol is in full view on the map, and shows where it belongs" (
+  hamlet: Hamlet,
+) {
+  forecast = hamlet.forecast()
+  expect_houses_to_be_shown(forecast, 3)
+
+  picture = Picture.read(depth_map(forecast, 3))
+  [refuge] = refuges_on_map(picture) else panic("there isn't one refuge")
+  cell = middle(picture, forecast.plain.grid.width, forecast.refuges[0])
+  expect spot_meant(picture, refuge).distance_to(cell) < 0.1
+
+  // A house is 21 pixels wide and 27 high, and a refuge is smaller.
+  feet = numbers_on_map(picture).map(foot_of) + [refuge]
+  for at, foot in feet {
+    expect F64(map_left) <= foot.x <= F64(map_left + map_width) and F64(map_top) <= foot.y
+    expect feet[..at].all(
+      other => (other.x - foot.x).abs() > 21.0 or (other.y - foot.y).abs() > 27.0
+    )
+  }
+}
+
 test "the key gives each of its colors one meaning" {
   expect Set.of(Plight.all.map(plight => "{plight.color}")).size == Plight.all.size
   expect Set.of(Pen.all.map(pen => "{pen.color}")).size == Pen.all.size
@@ -269,10 +325,9 @@ test "only refuges are marked as refuges, and each stretch of them is marked onc
   forecast = village.forecast()
   grid = forecast.plain.grid
   picture = Picture.read(depth_map(forecast, village.terrain.level()))
-  color = color_for(picture, "Refuge, where the paths lead")
-  marks = picture.all("circle").filter(circle => is_on_map(circle) and circle.get("fill") == color)
+  marks = refuges_on_map(picture).map(foot => spot_meant(picture, foot))
   marked = Set.of(forecast.refuges.filter(cell => {
-    marks.any(mark => mark.origin.distance_to(middle(picture, grid.width, cell)) < 0.1)
+    marks.any(mark => mark.distance_to(middle(picture, grid.width, cell)) < 0.1)
   }))
 
   expect marked.size == marks.size
