@@ -44,6 +44,8 @@
 - A floor is checked against the surveyed ground, so one that's under an embankment's crest is
   accepted. It gets wet when water covers that embankment.
 - A refuge of several cells that share edges has just one mark on the map.
+- A symbol that would overlap an earlier one is moved aside, by at most 120 pixels, with a line to its
+  place. Houses come first, in order, and then refuges. One that finds no room goes under the others.
 - Heights and levels have to be within 10,000 km of the gauge's zero.
 - Houses are numbered and listed in the survey's order. Under a map, a name is cut to 28 characters.
 - `maps` makes its folder if it's missing, and replaces an earlier map of the same level. If a map

@@ -2,6 +2,7 @@
 import graph
 import markup
 import unicode
+import ./crowding
 import ./flood { river_reaches }
 import ./gauge
 import ./grid { Grid, Point, number_of }
@@ -69,12 +70,17 @@ fn cell_size(grid: Grid) -> F64 {
   min(F64(map_width) / F64(grid.width), F64(map_height) / F64(grid.height))
 }
 
-// The middle of a cell, in pixels from the map's top left.
-fn center(grid: Grid, point: Point) -> Text {
-  x = (F64(point.x) + 0.5) * cell_size(grid)
-  y = (F64(point.y) + 0.5) * cell_size(grid)
-  "{x.to_fixed(1)},{y.to_fixed(1)}"
+fn center(grid: Grid, point: Point) -> crowding.Spot {
+  tenths = 10.0 * cell_size(grid)
+  crowding.Spot {
+    x: ((F64(point.x) + 0.5) * tenths).round().to_int_clamped(0, 10 * map_width),
+    y: ((F64(point.y) + 0.5) * tenths).round().to_int_clamped(0, 10 * map_height),
+  }
 }
+
+fn pixels(tenths: Int) -> Text { (F64(tenths) / 10.0).to_fixed(1) }
+
+fn coordinates(spot: crowding.Spot) -> Text { "{pixels(spot.x)},{pixels(spot.y)}" }
 
 fn landscape(plain: Plain, cells: [Shade], level: Height) -> Html {
   grid = plain.grid
@@ -102,8 +108,8 @@ fn landscape(plain: Plain, cells: [Shade], level: Height) -> Html {
 // A line that isn't raised above the river turns to dots where it crosses water.
 fn stroke(grid: Grid, line: Line, pen: Pen, is_raised: Bool) -> Html {
   // The first point is repeated so that a line of one point shows as a dot.
-  points =
-    "{center(grid, line.points[0])} {line.points.map(point => center(grid, point)).join(" ")}"
+  corners = line.points.map(point => coordinates(center(grid, point)))
+  points = "{corners[0]} {corners.join(" ")}"
   if is_raised { return pen.draw(points) }
   "<g clip-path='url(#dry)'>{pen.draw(points)}</g><g clip-path='url(#wet)'>{dots(points)}</g>\n"
 }
@@ -131,26 +137,36 @@ fn refuges_to_mark(grid: Grid, cells: [Int]) -> List<Point> {
   places
 }
 
-fn village(forecast: Forecast, level: Height) -> List<Html> {
+fn village(forecast: Forecast, level: Height) -> Html {
   grid = forecast.plain.grid
-  var marks = List<Html>()
-  for place in refuges_to_mark(grid, forecast.refuges) {
-    marks.push("<g transform='translate({center(grid, place)})'>{refuge_symbol()}</g>\n")
-  }
-
-  // Houses that share a cell stand side by side.
-  var drawn_at = Map<Point, Int>()
+  var places = List<crowding.Spot>(), symbols = List<Html>()
   for index, outlook in forecast.outlooks {
-    place = outlook.house.place
-    edit earlier = drawn_at.get_or_insert(place, 0)
     symbol = house_symbol(plight_of(outlook, level), "{index + 1}")
-    marks.push(
-      "<g transform='translate({center(grid, place)}) translate({earlier * 22} -6) scale(1.2)'>{symbol}</g>\n"
-    )
-    earlier += 1
+    places.push(center(grid, outlook.house.place))
+    symbols.push("<g transform='translate(0 -6) scale(1.2)'>{symbol}</g>")
   }
 
-  marks
+  for place in refuges_to_mark(grid, forecast.refuges) {
+    places.push(center(grid, place))
+    symbols.push(refuge_symbol())
+  }
+
+  // A symbol that there's no room for goes on its own place, under the others.
+  var leaders = List<Html>(), under = List<Html>(), over = List<Html>()
+  corner = crowding.Spot { x: 10 * map_width, y: 10 * map_height }
+  for at, found in crowding.spread(places, corner) {
+    spot = found else places[at]
+    if spot != places[at] { leaders.push(leader(spot, places[at])) }
+    edit layer = if found is none { under } else { over }
+    layer.push("<g transform='translate({coordinates(spot)})'>{symbols[at]}</g>\n")
+  }
+
+  "{leaders}{under}{over}"
+}
+
+// The line from a symbol that was moved aside to its place.
+fn leader(from: crowding.Spot, to: crowding.Spot) -> Html {
+  "<line x1='{pixels(from.x)}' y1='{pixels(from.y)}' x2='{pixels(to.x)}' y2='{pixels(to.y)}' stroke='#ff5cc8' stroke-width='1.8'/>\n"
 }
 
 fn plight_of(outlook: Outlook, level: Height) -> Plight {
@@ -275,6 +291,13 @@ fn key() -> List<Html> {
   rows.push((dots(sample), "Any of those, under water"))
   for plight in Plight.all { rows.push((house_symbol(plight, ""), "{plight.label}")) }
   rows.push((refuge_symbol(), "Refuge, where the paths lead"))
+  rows.push(
+    (
+      leader(crowding.Spot { x: -100, y: 0 }, crowding.Spot { x: 110, y: 0 }),
+      "From a crowded symbol to its place",
+    )
+  )
+
   List.filled_by(
     rows.size,
     at => labeled(key_left + 14, map_top + 8 + at * row_height, rows[at].0, rows[at].1),

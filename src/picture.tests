@@ -314,6 +314,13 @@ test "in a crowd, each symbol is in full view on the map, and shows where it bel
   }
 }
 
+test "a house that there's no room for is still drawn, under the others" {
+  houses = List.filled_by(90, at => "house 1,1 90 Door {at}\n").join("")
+  numbers = numbers_on_map(Picture.read(draw("river 1,1\n{houses}0", 10)))
+  expect numbers.size == 90 and Set.of(numbers.map(number => copy number.words)).size == 90
+  expect numbers.last_where(number => number.origin == numbers[0].origin)?.words == "1"
+}
+
 test "the key gives each of its colors one meaning" {
   expect Set.of(Plight.all.map(plight => "{plight.color}")).size == Plight.all.size
   expect Set.of(Pen.all.map(pen => "{pen.color}")).size == Pen.all.size
