@@ -1,0 +1,50 @@
+#!/bin/sh
+# Has a browser measure the words on some maps. None may leave the page or run into others.
+set -eu
+
+if ! command -v chromium > /dev/null; then
+  echo "Chromium isn't installed" > "$SKIP_FILE"
+  exit 0
+fi
+
+# Adds a map to the page, given its title, its houses' name and the river's level.
+add_map() {
+  {
+    printf 'title %s\nriver 1,1\npath 1,1 9,1\n0 0 0 0 0 0 0 0 0\n' "$1"
+    for house in 1 2 3 4 5 6; do echo "house $house,1 5 $2 $house"; done
+  } > survey.txt
+  "$PROGRAM" maps survey.txt "$3" --out maps
+  cat "maps/depth-$3.svg" >> page.html
+}
+
+echo '<!doctype html><meta charset="utf-8">' > page.html
+add_map 'Kampong Phluk and the flooded forest, surveyed by Year 9 in the dry season of 2026' Ada 250
+add_map 'Heron Bend' 'MOHAMMAD WAHID MAHMUD HOWLADER' 250
+
+# Liberation Sans is as wide as Arial, and DejaVu Sans is among the widest that browsers choose.
+cat >> page.html <<'END'
+<script>
+const faults = [];
+for (const font of ["Liberation Sans", "DejaVu Sans"]) {
+  for (const map of document.querySelectorAll("svg")) {
+    map.style.fontFamily = font;
+    const page = map.getBoundingClientRect(), earlier = [];
+    for (const text of map.querySelectorAll("text")) {
+      const box = text.getBoundingClientRect(), words = `${font}: ${text.textContent}`;
+      if (box.width == 0) continue;
+      if (box.left < page.left || box.right > page.right) faults.push(`off the page in ${words}`);
+      const meets = other => box.left < other.right && other.left < box.right
+        && box.top < other.bottom && other.top < box.bottom;
+      if (earlier.some(meets)) faults.push(`run into in ${words}`);
+      earlier.push(box);
+    }
+  }
+}
+document.body.textContent = `\n${[...new Set(faults)].join("\n") || "All the words fit."}\n`;
+</script>
+END
+
+# The page is only our own, and Chromium's sandbox won't start for root.
+timeout 100 chromium --headless --no-sandbox --disable-gpu --user-data-dir=profile \
+  --dump-dom "file://$PWD/page.html" > measured 2> log || { cat log; exit 1; }
+grep -qx 'All the words fit.' measured || { head -n 30 measured; exit 1; }
