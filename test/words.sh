@@ -11,7 +11,7 @@ fi
 add_map() {
   {
     printf 'title %s\nriver 1,1\npath 1,1 9,1\n0 0 0 0 0 0 0 0 0\n' "$1"
-    for house in 1 2 3 4 5 6; do echo "house $house,1 5 $2 $house"; done
+    for house in 1 2 3 4 5 6; do printf 'house %s,1 5 %s %s\n' "$house" "$2" "$house"; done
   } > survey.txt
   "$PROGRAM" maps survey.txt "$3" --out maps
   cat "maps/depth-$3.svg" >> page.html
@@ -20,6 +20,19 @@ add_map() {
 echo '<!doctype html><meta charset="utf-8">' > page.html
 add_map 'Kampong Phluk and the flooded forest, surveyed by Year 9 in the dry season of 2026' Ada 250
 add_map 'Heron Bend' 'MOHAMMAD WAHID MAHMUD HOWLADER' 250
+
+# Each visible ASCII character and some wide ones from elsewhere, in short, long and endless names.
+ascii=$(awk 'BEGIN { for (code = 33; code < 127; code++) printf "%c ", code }')
+set -f
+for letter in $ascii ệ Ŵ Æ Щ Ω ش 漢 — 🏠; do
+  for count in 12 26 200; do
+    name=$(for _ in $(seq "$count"); do printf %s "$letter"; done)
+    add_map "$name" "$name" 250
+  done
+done
+
+# The gauge's numbers grow with the level.
+for level in 99999 -999999 1000000000 -1000000000; do add_map 'Heron Bend' Ada "$level"; done
 
 # Liberation Sans is as wide as Arial, and DejaVu Sans is among the widest that browsers choose.
 cat >> page.html <<'END'
