@@ -48,5 +48,6 @@
   place. Houses come first, in order, and then refuges. One that finds no room goes under the others.
 - Heights and levels have to be within 10,000 km of the gauge's zero.
 - Houses are numbered and listed in the survey's order. Under a map, a name is cut to 28 characters.
+- A heading, a name or a number that might not fit its place on the map is written smaller.
 - `maps` makes its folder if it's missing, and replaces an earlier map of the same level. If a map
   would replace the survey itself, it saves none.

@@ -1,10 +1,14 @@
 // Draws the river gauge that stands beside a depth map.
 import markup
 import ./houses { Forecast }
+import ./lettering { size_to_fit }
 import ./plain { Height }
 import ./shades { Band }
 
 const max_steps = 12
+
+// The room for a number, in pixels.
+const number_width = 50
 
 // The gauge has a number at each multiple of `step` from `low` to `high`.
 data Scale { low: Int, high: Int, step: Int } where low < high, step > 0
@@ -49,8 +53,9 @@ pub fn draw(forecast: Forecast, level: Height, height: Int) -> Html {
   for number in scale.low / scale.step..=scale.high / scale.step {
     mark = number * scale.step
     y = scale.y(mark, height)
+    size = size_to_fit("{mark}", 12.0, number_width)
     marks.push(
-      "<path d='M-29 {y}h17' stroke='#25313b'/><text x='-33' y='{y + 4}' text-anchor='end' font-size='12'>{mark}</text>\n"
+      "<path d='M-29 {y}h17' stroke='#25313b'/><text x='-33' y='{y + 4}' text-anchor='end' font-size='{size}'>{mark}</text>\n"
     )
   }
 

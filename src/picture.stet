@@ -7,6 +7,7 @@ import ./flood { river_reaches }
 import ./gauge
 import ./grid { Grid, Point, number_of }
 import ./houses { Forecast, Outlook, is_true_at }
+import ./lettering { size_to_fit }
 import ./plain { Height, Line, Plain }
 import ./shades { Band, Shade }
 import ./walking { can_walk }
@@ -25,6 +26,9 @@ const list_top = map_top + map_height + 30
 const list_columns = 3
 const list_column_width = 390
 const max_name_chars = 28
+
+// The room for the words beside a symbol, in the list of houses.
+const label_width = list_column_width - 40
 
 // How each kind of line is drawn. The width and dashes are in pixels.
 table Pen   | color: Str | width: F64 | dashes: Str {
@@ -47,11 +51,12 @@ pub fn depth_map(forecast: Forecast, level: Height) -> Text {
   cells = shades.shades(forecast.flood, level)
   page_height = list_top + list_rows(forecast.outlooks) * row_height + 10
   heading = "{plain.title} with the river at {level} cm"
+  heading_size = size_to_fit(heading, 24.0, page_width - map_left - 10, is_bold: true)
   page: Html = """
     <svg xmlns="http://www.w3.org/2000/svg" width="{page_width}" height="{page_height}" viewBox="0 0 {page_width} {page_height}" font-family="sans-serif" font-size="13" fill="#25313b">
     <title>{heading}</title>
     <rect width="100%" height="100%" fill="#fcfaf4"/>
-    <text x="{map_left}" y="38" font-size="24" font-weight="bold">{heading}</text>
+    <text x="{map_left}" y="38" font-size="{heading_size}" font-weight="bold">{heading}</text>
     <text x="{map_left}" y="60" font-size="15">{summary(cells)} {house_summary(forecast.outlooks, level)}</text>
     <g transform="translate({map_left} {map_top})">
     {landscape(plain, cells, level)}
@@ -199,7 +204,7 @@ pub proof fn marks_are_true(forecast: Forecast, outlook: Outlook, level: Height)
 fn house_symbol(plight: Plight, number: Str) -> Html {
   """
     <path d="M-6 6v5M6 6v5M-8 6v-10l8 -6l8 6v10z" fill="{plight.color}" stroke="#25313b" stroke-width="1.3" stroke-linejoin="round"/>
-    <text y="3.5" font-size="9.5" font-weight="bold" text-anchor="middle" fill="{plight.ink}">{number}</text>
+    <text y="3.5" font-size="{size_to_fit(number, 9.5, 18, is_bold: true)}" font-weight="bold" text-anchor="middle" fill="{plight.ink}">{number}</text>
     """
 }
 
@@ -320,5 +325,6 @@ fn land_swatch() -> Html {
 
 // The symbol is centered on 0,0, and is moved to x,y.
 fn labeled(x: Int, y: Int, symbol: Html, words: Str) -> Html {
-  "<g transform='translate({x} {y})'>{symbol}<text x='22' y='4.5'>{words}</text></g>\n"
+  size = size_to_fit(words, 13.0, label_width)
+  "<g transform='translate({x} {y})'>{symbol}<text x='22' y='4.5' font-size='{size}'>{words}</text></g>\n"
 }
