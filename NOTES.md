@@ -10,6 +10,15 @@
   the length of its stilts.
 - **Is water that's exactly level with something over it?** Here it isn't. A bank of 300 cm holds at
   300 and is topped at 301, and the same goes for ground, boardwalks and floors.
+- **May a floor be lower than an embankment in its own cell?** Here it may, and it counts as dry until
+  that embankment is topped: a floor of 150 under a crest of 300 gets wet at 301. That's right for a
+  house behind the bank, but too late for one on the river's side, and it hides a floor that was given
+  as the length of its stilts. The survey could be refused instead, as it is for a floor under the
+  ground. She would then have to move such a house by a cell.
+- **May a footpath cross a corner?** Here it may not, so a diagonal path also uses the cells beside
+  it. On a natural ridge that's one cell wide, it's lost as soon as those are wet, though its line on
+  the map is over dry cells. Walkers could be allowed across corners instead, which would keep some
+  paths open longer. A path along a drawn diagonal embankment stays on its crest either way.
 
 ## Rules that must always hold
 1. Ground is flooded when the river can actually reach it, and only then.
@@ -41,8 +50,7 @@
 - A line that starts with `#` is a comment, unless it looks like a row that starts with a
   spreadsheet's error, such as `#N/A`: as many cells as the map is wide, a capital in the first, and
   no small letters. That's refused.
-- A floor is checked against the surveyed ground, so one that's under an embankment's crest is
-  accepted. It gets wet when water covers that embankment.
+- If there are several titles, the last one counts.
 - A refuge of several cells that share edges has just one mark on the map.
 - A symbol that would overlap an earlier one is moved aside, by at most 120 pixels, with a line to its
   place. Houses come first, in order, and then refuges. One that finds no room goes under the others.

@@ -16,6 +16,8 @@ ground heights. `maps` saves a picture for each level, such as tmp/maps/depth-18
 browser opens. The exit code is 1 for a mistake in the survey, 2 for a wrong command or a file that
 can't be read, and 3 if the output can't be written.
 
+A house or refuge that would hide another on a map is moved aside, with a thin line to its place.
+
 ## The survey
 A survey is a text file, whose lines may come in any order:
 
@@ -91,6 +93,8 @@ These hold for every survey that's accepted, and every river level.
   when that's so, and is otherwise land. Higher land never gets a lower tint.
 - A house gets the mark for a wet floor if it has one, and otherwise the true one of "a dry path" and
   "no dry path".
+- The spots that are found for houses and refuges are a symbol's width or height apart. In a dense
+  crowd some find none, and may be hidden. That a small crowd finds room is only tested.
 - The gauge's scale takes in zero and the river's level, and reaches above every floor and crest.
 
 The proofs start from what the survey was read as, and stop at those results. They don't say that
@@ -99,11 +103,13 @@ time.
 
 ## What's only tested
 - **Reading the survey:** that a good one is accepted and its numbers are read exactly, and that a
-  height that isn't whole or a repeated name is refused. Generated surveys are written and read back.
+  height that's missing or isn't whole, or a repeated name, is refused. Generated surveys are written
+  and read back.
 - **Printing the lists.** The list of houses is compared with a model that raises the river a
   centimeter at a time, and the levels with the proved ones.
 - **Drawing the map.** Tests read the SVG of generated villages back, and go by its own key. They
   check each cell's color, each house's place, number and mark, the refuges, where lines are solid or
-  dotted, and what the gauge reads. No test shows it in a browser, so overlapping symbols or words
-  wouldn't be noticed.
+  dotted, and what the gauge reads. In a crowd, they check that each symbol is in view and has a line
+  to its place if it was moved. If Chromium is installed, a script has it measure the words in two
+  fonts, to see that none leaves the page or runs into another.
 - **The command:** its files, messages and exit codes. A script runs each command on a million cells.
