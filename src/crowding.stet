@@ -27,10 +27,12 @@ fn distance_squared(a: Spot, b: Spot) -> Int { (a.x - b.x).pow(2) + (a.y - b.y).
 pub fn spread(places: [Spot], corner: Spot) -> List<Spot?> {
   claim result.size == places.size
 
-  // No two symbols that were given a spot overlap.
+  // No two symbols that were given a spot overlap. The largest is 21 pixels wide and 27 high.
   claim every at, spot in result {
     every before in 0..at {
-      if spot is some(own) and result[before] is some(other) { are_apart(own, other, 0) }
+      if spot is some(own) and result[before] is some(other) {
+        (own.x - other.x).abs() > 210 or (own.y - other.y).abs() > 270
+      }
     }
   }
 
