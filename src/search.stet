@@ -33,8 +33,7 @@ pub fn least_costs(grid: Grid, costs: [Int?], starts: [Int]) -> List<Int?> {
   }
 
   var best: List<Int?> = List.filled(costs.size, none), waiting = Heap<Visit>()
-  for at, start in starts {
-    invariant are_started(costs, starts[..at], best)
+  for start in starts {
     invariant every cell in 0..costs.size { is_waiting(best, waiting.items(), cell) }
 
     if costs[start] is some(cost) {

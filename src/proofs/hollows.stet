@@ -31,10 +31,10 @@ proof fn step_down(from: Point, to: Point, a: Point, b: Point) {
   claim (crosses_left_of(from, to, a) != crosses_left_of(from, to, b))
     == (is_left_of(from, b) != is_left_of(to, b))
 
+  // It doesn't matter which end the line was drawn from.
   either_end(from, to, a)
   either_end(from, to, b)
 
-  // It doesn't matter which end the line was drawn from.
   if from.y <= to.y {
     step_down_from_top(from, to, a, b)
   } else {
