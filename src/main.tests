@@ -21,6 +21,14 @@ fn with_tool(scene: fn()) {
   scenarios.run(main, autostart: false, files: [("village.txt", village)], scene)
 }
 
+// What `houses` lists for a good survey, without the headings or the padding.
+fn houses_of(text: Str) -> List<Text> {
+  write_file("s.txt", text)
+  result = run_command("houses s.txt")
+  expect result.exit_code == 0 and result.stderr == ""
+  result.stdout.lines()[2..].map(line => line.words().list().join(" "))
+}
+
 test "levels prints when each cell gets wet" with scenarios {
   with_tool(() => {
     expect run_command("levels village.txt") == CommandResult {
@@ -112,6 +120,38 @@ test "a mistake in the survey is reported with its line" with scenarios {
         exit_code: 1,
         stderr: "floodwater: bad.txt: there's no river: add a line such as `river 1,5 20,7`\n",
       }
+  })
+}
+
+test "a floor under an embankment is refused, with no list and no map" with scenarios {
+  with_tool(() => {
+    write_file("s.txt", "river 1,1\nhouse 3,1 150 Ferry house\nbank 300 3,1\n0 50 100 100\n")
+    expect run_command(each("levels s.txt", "houses s.txt", "maps s.txt 200 --out ."))
+      == CommandResult {
+        exit_code: 1,
+        stderr: "floodwater: s.txt:2: the floor at 150 is under the embankment's crest at 300: "
+          + "move the house off the embankment, or measure its floor from the gauge's zero\n",
+      }
+
+    expect read_file("depth-200.svg") is none
+  })
+}
+
+test "a floor may be level with a crest, or lower on either side of it" with scenarios {
+  text = """
+    river 1,1
+    bank 300 3,1
+    house 2,1 150 Outside
+    house 3,1 300 On the crest
+    house 4,1 150 Inside
+    0 50 100 100
+    """
+  with_tool(() => {
+    expect houses_of(text) == [
+      "1 Outside 150 51 no path 151",
+      "2 On the crest 300 301 no path 301",
+      "3 Inside 150 301 no path 301",
+    ]
   })
 }
 

@@ -72,6 +72,12 @@ test "a house needs a name of its own, and a floor that isn't under the ground" 
     == "4: the floor at 5 is under the ground at 6: measure both from the gauge's zero"
 }
 
+test "a floor can't be under a diagonal embankment's extra cell, and the highest crest counts" {
+  banks = "river 1,3\nbank 200 2,1\nbank 300 1,1 3,3\n"
+  expect complaint(banks + "house 2,1 299 Potter\n50 50 50\n50 50 50\n0 50 50")
+    .starts_with("4: the floor at 299 is under the embankment's crest at 300: ")
+}
+
 // Changes one byte, or cuts the survey off there.
 test "a damaged survey is read or refused, and never panics" (position: u16, new_byte: u8?) {
   var bytes =
