@@ -1,6 +1,6 @@
 // What the rising river does to each house.
 import ./flood { Flood, river_reaches }
-import ./grid { number_of }
+import ./grid { Route, leads_to, number_of, share_edge }
 import ./plain { House, Plain }
 import ./walking { are_the_refuges, can_walk, is_below, is_paved }
 
@@ -96,4 +96,36 @@ pub proof fn wet_floors_are_under_water(forecast: Forecast, outlook: Outlook, le
   claim outlook.is_floor_wet(level)
     == (level > outlook.house.floor
       and river_reaches(flood.grid, flood.surface, flood.river, cell, level))
+}
+
+// No family is told that its floor is dry while the river stands above it in the next cell.
+pub proof fn no_floor_is_dry_beside_higher_water(
+  plain: Plain,
+  outlook: Outlook,
+  next: Int,
+  level: Int,
+) {
+  require plain.is_drawn(), plain.is_well_placed(), plain.floors_clear_banks()
+  require share_edge(plain.grid, next, number_of(plain.grid, outlook.house.place))
+  require level > outlook.house.floor
+  claim if Forecast.of(plain) returns forecast
+      and forecast.outlooks.has(outlook)
+      and river_reaches(plain.grid, forecast.flood.surface, forecast.flood.river, next, level) {
+    outlook.is_floor_wet(level)
+  }
+
+  if Forecast.of(plain) returns forecast and forecast.outlooks.has(outlook) {
+    spec (grid, surface, river) = (plain.grid, forecast.flood.surface, forecast.flood.river)
+    spec cell = number_of(grid, outlook.house.place)
+    prove plain.houses.has(outlook.house)
+    prove 0 <= cell < surface.size and surface[cell] <= outlook.house.floor
+    prove every route: Route {
+      if leads_to(grid, route, river, next)
+          and every step in route.cells { surface[step] < level } {
+        river_reaches(grid, surface, river, cell, level)
+      }
+    } by {
+      prove leads_to(grid, Route { cells: route.cells + [cell] }, river, cell)
+    }
+  }
 }

@@ -1,5 +1,5 @@
 // What the teacher knows about the river plain.
-import ./grid { Grid, Point, is_drawing, number_of }
+import ./grid { Grid, Point, covers, is_drawing, number_of }
 
 pub const lowest_height = -1_000_000_000
 
@@ -58,6 +58,15 @@ pub spec fn Plain.is_well_placed(self) -> Bool {
       @grid.has(refuge)
         and any footpath in @footpaths { footpath.line.cells.has(number_of(@grid, refuge)) }
     }
+}
+
+// Whether each floor is at least as high as every embankment that's drawn over its cell.
+pub spec fn Plain.floors_clear_banks(self) -> Bool {
+  every house in @houses {
+    every bank in @banks {
+      if covers(bank.line.points, house.place) { bank.crest <= house.floor }
+    }
+  }
 }
 
 // The height of each cell, with the embankments built on it.

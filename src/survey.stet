@@ -14,6 +14,8 @@ pub fn parse(text: Str) -> Plain {
     result.is_drawn() and result.is_well_placed() and result.rivers.size > 0
   }
 
+  claim if succeeds { result.floors_clear_banks() }
+
   var rows = List<Entry>(), features = List<Entry>(), comments = List<Entry>()
   lines =
     text.trim_prefix("\u{feff}").lines().flat_map(line => unicode.split_where(line, ends_line))

@@ -230,6 +230,42 @@ test "all that's written is read, exactly and in order" (
   expect parse(text) == expected
 }
 
+type Low = Int where -2 <= it <= 2
+type Banks = List<(Low, Course)> where it.size <= 3
+type Homes = List<(Column, Row, Low)> where it.size <= 3
+
+test "the first floor that's under a crest is refused, and only such a floor is" (
+  banks: Banks,
+  homes: Homes,
+  seed: u8,
+) {
+  grid = Grid { width: 3, height: 2 }
+  var lines: List<(Text, Text?)> = [("river 1,1", none), ("-2 -2 -2", none), ("-2 -2 -2", none)]
+  for (crest, course) in banks { lines.push(("bank {crest} {written(course)}", none)) }
+  for index, (x, y, floor) in homes {
+    crests = banks.filter(bank => drawn(grid, bank.1).cells.has(3 * y + x)).map(bank => bank.0)
+    fault: Text? = if crests.max() is some(crest) and floor < crest {
+      "the floor at {floor} is under the embankment's crest at {crest}: "
+    } else {
+      none
+    }
+
+    lines.push(("house {written([(x, y)])} {floor} No. {index}", fault))
+  }
+
+  var rng = random.new(seed)
+  rng.shuffle(edit lines)
+  found = complaint(lines.map(line => copy line.0).join("\n"))
+  for index, (_, fault) in lines {
+    if fault is some(words) {
+      expect found.starts_with("{index + 1}: {words}")
+      return
+    }
+  }
+
+  expect found == "accepted"
+}
+
 test "a height that isn't whole is refused wherever it's written" {
   height = each("7.0", "7.5", "1e2", "7cm", "0x10", "1_000")
   line = each("{height} 1 2", "bank {height} 1,1", "boardwalk {height} 1,1", "house 1,1 {height} A")
