@@ -10,11 +10,6 @@
   the length of its stilts.
 - **Is water that's exactly level with something over it?** Here it isn't. A bank of 300 cm holds at
   300 and is topped at 301, and the same goes for ground, boardwalks and floors.
-- **May a floor be lower than an embankment in its own cell?** Here it may, and it counts as dry until
-  that embankment is topped: a floor of 150 under a crest of 300 gets wet at 301. That's right for a
-  house behind the bank, but too late for one on the river's side, and it hides a floor that was given
-  as the length of its stilts. The survey could be refused instead, as it is for a floor under the
-  ground. She would then have to move such a house by a cell.
 - **May a footpath cross a corner?** Here it may not, so a diagonal path also uses the cells beside
   it. On a natural ridge that's one cell wide, it's lost as soon as those are wet, though its line on
   the map is over dry cells. Walkers could be allowed across corners instead, which would keep some
@@ -31,6 +26,7 @@
    lost it while one is dry.
 6. Every house appears once in the list.
 7. Heights are whole centimeters, and nothing is rounded.
+8. In a survey that's accepted, no floor is under the ground or under an embankment in its cell.
 
 ## Other rules
 - Water and walkers move between cells that share an edge, never across a corner or off the map.
@@ -41,8 +37,10 @@
 - An embankment never lowers the ground. Where embankments or footpaths overlap, the highest counts.
 - Footpaths join wherever their cells share an edge, whatever their heights.
 - A refuge stops counting once its own footpath is under water.
-- A survey is refused if two houses have the same name (ignoring case), a floor is under the ground,
-  a refuge isn't on a footpath, or a place is off the map.
+- A survey is refused if two houses have the same name (ignoring case), a refuge isn't on a footpath,
+  or a place is off the map.
+- The message for a floor under several embankments gives the highest crest. If the floor is under
+  the ground too, that's reported first.
 - A line of a survey ends at any of Unicode's line breaks: LF, CR LF, CR, a vertical tab, a form
   feed, U+0085, U+2028 or U+2029.
 - A row is refused if it has an empty cell before a comma, or before a tab if no spaces separate its

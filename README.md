@@ -56,6 +56,10 @@ COLUMN,ROW, where 1,1 is the top left cell. A line runs straight from each place
 | `refuge PLACE` | A safe place on a footpath, such as the school |
 | `title NAME` | The heading of the maps |
 
+A floor can't be under the ground, or under the crest of an embankment that covers its cell, since
+the survey couldn't say which side the house is on. That includes the extra cells that make a
+diagonal into a staircase. A floor may be level with the crest.
+
 Only the ground and a river are required. A house has its path while someone can walk from it to a
 refuge with dry feet. If you name no refuge, each network of footpaths leads to its own part that
 stays dry longest. A house that no footpath joins to a refuge is listed with "no path".
@@ -82,11 +86,12 @@ These hold for every survey that's accepted, and every river level.
 **Houses**
 - Each house that was read has one entry in the results, in order.
 - A floor is wet exactly when water has reached its cell and is above it.
+- No floor is called dry while the river stands above it in a cell that shares an edge with its own.
 - A house has its path exactly when a dry way along footpaths joins it to a refuge.
 - The refuges are exactly those that were read. If there are none, they're exactly the cells of each
   network of footpaths that stay dry longest, and then no house on a footpath has "no path".
-- There's a river, every place is on the map, no floor is under the surveyed ground, and every named
-  refuge is on a footpath.
+- There's a river, every place is on the map, no floor is under the ground or an embankment in its
+  cell, and every named refuge is on a footpath.
 
 **What's chosen for the map**
 - A wet cell gets the band for its depth. A dry cell is "Dry, though lower than the river" exactly

@@ -8,6 +8,8 @@ type Way = unpaved | path | refuge | boardwalk(Low)
 // Each cell of a small village has a house. Its bank and its way are lines of one point.
 data Plot { ground: Low, crest: Low?, way: Way, stilts: Low }
 
+fn Plot.floor(self) -> Int { max(@ground, @crest else 0) + @stilts }
+
 const side = 4
 const highest_level = 13
 
@@ -17,7 +19,7 @@ fn survey_of(plots: [Plot], river: Int) -> Text {
   var text = "river {place(river)}\n"
   for row in plots.chunks(side) { text.add(row.map(plot => "{plot.ground}").join(" ") + "\n") }
   for cell, plot in plots {
-    text.add("house {place(cell)} {plot.ground + plot.stilts} H{cell}\n")
+    text.add("house {place(cell)} {plot.floor()} H{cell}\n")
     if plot.crest is some(crest) { text.add("bank {crest} {place(cell)}\n") }
     match plot.way {
       :unpaved => {}
@@ -64,7 +66,7 @@ fn is_walkable(way: Way, is_wet: Bool, level: Int) -> Bool {
 }
 
 fn modeled_row(plots: [Plot], wet: [List<Int>], house: Int) -> Text {
-  floor = plots[house].ground + plots[house].stilts
+  floor = plots[house].floor()
   beneath = first_level(level => wet[level].has(house))
   floor_wet = first_level(level => wet[level].has(house) and level > floor)
 

@@ -46,6 +46,7 @@ pub fn parse(text: Str) -> Plain {
     fail Mistake { line: none, message: "there's no river: add a line such as `river 1,5 20,7`" }
   }
 
+  check_crests(plain, features.filter(entry => entry.text.starts_with("house")))
   plain
 }
 
@@ -153,6 +154,24 @@ fn Entry.check_floor(self, plain: Plain, house: House) {
     fail @mistake(
       "the floor at {house.floor} is under the ground at {ground}: measure both from the gauge's zero"
     )
+  }
+}
+
+// A house in an embankment's cell could be on either side of it, so it has to stand on top. This
+// waits until every embankment is read. `entries` has the line of each house, in order.
+fn check_crests(plain: Plain, entries: [Entry]) {
+  claim if succeeds and plain.is_drawn() { plain.floors_clear_banks() }
+
+  // The floors are known to clear the ground, so only a crest can be higher.
+  surface = plain.surface()
+  for at, house in plain.houses {
+    top = surface[plain.grid.cell_at(house.place)]
+    if house.floor < top {
+      fail entries[at].mistake(
+        "the floor at {house.floor} is under the embankment's crest at {top}: "
+          + "move the house off the embankment, or measure its floor from the gauge's zero"
+      )
+    }
   }
 }
 

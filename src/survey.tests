@@ -97,7 +97,7 @@ test "a carriage return ends a line, so it can't hide a house or join two rows" 
 
 // A word processor writes one of these for a new line that isn't a new paragraph.
 test "a soft line break can't hide a house or an embankment" {
-  plain = parse(small + "house 1,1 5 Ada\u{2028}house 2,1 6 Bo\n# Banks\u{b}bank 300 2,1 2,2")
+  plain = parse(small + "house 1,1 5 Ada\u{2028}house 2,1 6 Bo\n# Banks\u{b}bank 300 3,1 3,2")
   expect plain.houses.map(house => house.name) == ["Ada", "Bo"]
   expect plain.banks.size == 1
 }
@@ -204,7 +204,13 @@ test "all that's written is read, exactly and in order" (
         expected.footpaths.push(Footpath { deck, line: drawn(grid, course) })
       }
       :house(x, y, height) => {
-        floor = max(height, ground[3 * y + x])
+        var floor = max(height, ground[3 * y + x])
+        for other in features {
+          if other is :bank(crest, course) and drawn(grid, course).cells.has(3 * y + x) {
+            floor = max(floor, crest)
+          }
+        }
+
         lines.push("house {written([(x, y)])} {floor} No. {index}")
         expected.houses.push(House { name: "No. {index}", place: Point { x, y }, floor })
       }
