@@ -155,6 +155,42 @@ test "a floor may be level with a crest, or lower on either side of it" with sce
   })
 }
 
+const bridge = """
+  river 1,1 1,2
+  boardwalk 500 1,1 2,1
+  path 2,1 5,1
+  house 2,1 400 Bridge keeper
+  house 5,1 400 Hilltop
+  0 50 100 200 300
+  0 50 100 200 300
+  """
+
+test "paths lead to high ground, and to a bridge only if it's named" with scenarios {
+  with_tool(() => {
+    expect houses_of(bridge) == ["1 Bridge keeper 400 51 101 401", "2 Hilltop 400 301 301 401"]
+    expect houses_of("refuge 1,1\n" + bridge)
+      == ["1 Bridge keeper 400 51 501 401", "2 Hilltop 400 301 101 401"]
+  })
+}
+
+test "hills that tie are both refuges, and a deck keeps one open longer" with scenarios {
+  text = """
+    river 1,2 5,2
+    path 1,1 5,1
+    boardwalk 450 3,1
+    boardwalk 260 5,1
+    house 1,1 400 West hill
+    house 3,1 460 Platform
+    house 5,1 400 East hill
+    200 80 50 120 200
+    0 0 0 0 0
+    """
+  with_tool(() => {
+    expect houses_of(text)
+      == ["1 West hill 400 201 201 401", "2 Platform 460 51 121 461", "3 East hill 400 201 261 401"]
+  })
+}
+
 test "a missing file or a wrong command exits with 2" with scenarios {
   with_tool(() => {
     expect run_command("levels x")

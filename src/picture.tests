@@ -353,6 +353,12 @@ test "only refuges are marked as refuges, and each stretch of them is marked onc
   }
 }
 
+test "with no refuge named, the mark is on the hill and not on the bridge" {
+  picture = Picture.read(draw("river 1,1\nboardwalk 500 1,1 2,1\npath 2,1 4,1\n0 50 100 300", 60))
+  [mark] = refuges_on_map(picture) else panic("there isn't one refuge")
+  expect mark.distance_to(middle(picture, 4, 3)) < 0.1
+}
+
 type Work = path | boardwalk(Step) | bank(Step)
 type Course = List<u8> where 1 <= it.size <= 4
 
