@@ -1,7 +1,7 @@
 // What the rising river does to each house.
 import ./flood { Flood, river_reaches }
 import ./grid { Route, leads_to, number_of, share_edge }
-import ./plain { House, Plain }
+import ./plain { Footpath, House, Plain }
 import ./walking { are_the_refuges, can_walk, is_below, is_paved }
 
 // The lowest river levels at which these things happen to a house.
@@ -127,5 +127,15 @@ pub proof fn no_floor_is_dry_beside_higher_water(
     } by {
       prove leads_to(grid, Route { cells: route.cells + [cell] }, river, cell)
     }
+  }
+}
+
+// Raising, lowering, adding or removing a deck never moves a refuge.
+pub proof fn decks_move_no_refuge(plain: Plain, footpaths: List<Footpath>, cell: Int) {
+  require footpaths.size == plain.footpaths.size
+  require every at, footpath in footpaths { footpath.line == plain.footpaths[at].line }
+  claim if Forecast.of(plain) returns before
+      and Forecast.of(Plain { ..plain, footpaths }) returns after {
+    before.refuges.has(cell) == after.refuges.has(cell)
   }
 }

@@ -71,16 +71,14 @@ fn modeled_row(plots: [Plot], wet: [List<Int>], house: Int) -> Text {
   floor_wet = first_level(level => wet[level].has(house) and level > floor)
 
   network = region(house, cell => plots[cell].way != :unpaved)
-  drowned = List.filled_by(plots.size, cell => {
-    first_level(level => not is_walkable(plots[cell].way, wet[level].has(cell), level))
-  })
+  reached = List.filled_by(plots.size, cell => first_level(level => wet[level].has(cell)))
 
   has_named_refuge = plots.any(plot => plot.way == :refuge)
   refuges = network.filter(cell => {
     if has_named_refuge {
       plots[cell].way == :refuge
     } else {
-      network.all(other => drowned[other] <= drowned[cell])
+      network.all(other => reached[other] <= reached[cell])
     }
   })
 

@@ -154,14 +154,14 @@ pub spec fn is_dry_underfoot(flood: Flood, footpaths: [Footpath], cell: Int, lev
   any footpath in footpaths { keeps_feet_dry(flood, footpath, cell, level) }
 }
 
-// Whether the cell is on a footpath that's dry whenever any part of its network is.
-pub spec fn stays_dry_longest(flood: Flood, footpaths: [Footpath], cell: Int) -> Bool {
+// Whether the cell is on a footpath, and the water reaches no cell of its network later.
+pub spec fn is_reached_last(flood: Flood, footpaths: [Footpath], cell: Int) -> Bool {
   opaque
   is_paved(footpaths, cell) and every other in 0..flood.surface.size {
     if are_joined(flood.grid, footpaths, cell, other) {
       every level: Int {
-        if is_dry_underfoot(flood, footpaths, other, level) {
-          is_dry_underfoot(flood, footpaths, cell, level)
+        if river_reaches(flood.grid, flood.surface, flood.river, cell, level) {
+          river_reaches(flood.grid, flood.surface, flood.river, other, level)
         }
       }
     }
@@ -169,14 +169,14 @@ pub spec fn stays_dry_longest(flood: Flood, footpaths: [Footpath], cell: Int) ->
 }
 
 // Whether these are the refuges that the survey names. If it names none, each network of footpaths
-// leads to its own cells that stay dry longest.
+// leads to its own cells that the water reaches last.
 pub spec fn are_the_refuges(plain: Plain, flood: Flood, refuges: [Int]) -> Bool {
   every cell: Int {
     refuges.has(cell)
       == if plain.refuges.size > 0 {
         any place in plain.refuges { number_of(plain.grid, place) == cell }
       } else {
-        0 <= cell < flood.surface.size and stays_dry_longest(flood, plain.footpaths, cell)
+        0 <= cell < flood.surface.size and is_reached_last(flood, plain.footpaths, cell)
       }
   }
 }
@@ -198,9 +198,9 @@ pub fn refuge_cells(plain: Plain, flood: Flood) -> List<Int> {
   marks = wet_underfoot_from(flood, plain.footpaths)
   refuges = peaks(flood.grid, marks)
   prove every cell in 0..marks.size {
-    is_peak(flood.grid, marks, cell) == stays_dry_longest(flood, plain.footpaths, cell)
+    is_peak(flood.grid, marks, cell) == is_reached_last(flood, plain.footpaths, cell)
   } by {
-    peaks_stay_dry_longest(flood, plain.footpaths, marks, cell)
+    peaks_are_reached_last(flood, plain.footpaths, marks, cell)
   }
 
   prove every cell in 0..marks.size {

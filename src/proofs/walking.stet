@@ -1,5 +1,5 @@
-// Why the refuges that are chosen are the ones that stay dry longest. The search from a cell finds
-// just the cells that are linked to it, and it would find the same ones from any of those.
+// Why the refuges that are chosen are the ones that the water reaches last. The search from a cell
+// finds just the cells that are linked to it, and it would find the same ones from any of those.
 part of walking
 
 spec fn is_marked(marks: [Int?], cell: Int) -> Bool {
@@ -153,9 +153,9 @@ spec fn are_marks_of(flood: Flood, footpaths: [Footpath], marks: [Int?]) -> Bool
   }
 }
 
-proof fn peaks_stay_dry_longest(flood: Flood, footpaths: [Footpath], marks: [Int?], cell: Int) {
+proof fn peaks_are_reached_last(flood: Flood, footpaths: [Footpath], marks: [Int?], cell: Int) {
   require are_marks_of(flood, footpaths, marks), 0 <= cell < marks.size
-  claim is_peak(flood.grid, marks, cell) == stays_dry_longest(flood, footpaths, cell)
+  claim is_peak(flood.grid, marks, cell) == is_reached_last(flood, footpaths, cell)
 
   prove every other in 0..marks.size {
     are_linked(flood.grid, marks, cell, other) == are_joined(flood.grid, footpaths, cell, other)
