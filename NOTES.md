@@ -3,8 +3,8 @@
 ## Open questions
 - **Where does a house's path lead?** The spec says that a house "loses its path", and names no
   destination. Here a house has its path while someone can walk dry, along footpaths, to a refuge.
-  The teacher may name refuges. If she names none, each network of footpaths leads to its own part
-  that stays dry longest.
+  The teacher may name refuges. If she names none, each network of footpaths leads to its own cells
+  that the water reaches last.
 - **Does the river slope?** The spec has one river level, so the water is level over the whole map,
   and every height is measured from the gauge's zero. That includes floors: a floor's height isn't
   the length of its stilts.
@@ -27,6 +27,7 @@
 6. Every house appears once in the list.
 7. Heights are whole centimeters, and nothing is rounded.
 8. In a survey that's accepted, no floor is under the ground or under an embankment in its cell.
+9. If no refuge is named, changing the height of a deck never changes where the refuges are.
 
 ## Other rules
 - Water and walkers move between cells that share an edge, never across a corner or off the map.
@@ -36,7 +37,8 @@
   embankment across it doesn't dam it.
 - An embankment never lowers the ground. Where embankments or footpaths overlap, the highest counts.
 - Footpaths join wherever their cells share an edge, whatever their heights.
-- A refuge stops counting once its own footpath is under water.
+- If no refuge is named, all the cells that tie for last in a network are refuges.
+- A refuge, named or not, counts until its own footpath is under water, so a deck keeps it open.
 - A survey is refused if two houses have the same name (ignoring case), a refuge isn't on a footpath,
   or a place is off the map.
 - The message for a floor under several embankments gives the highest crest. If the floor is under

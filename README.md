@@ -61,8 +61,11 @@ the survey couldn't say which side the house is on. That includes the extra cell
 diagonal into a staircase. A floor may be level with the crest.
 
 Only the ground and a river are required. A house has its path while someone can walk from it to a
-refuge with dry feet. If you name no refuge, each network of footpaths leads to its own part that
-stays dry longest. A house that no footpath joins to a refuge is listed with "no path".
+refuge with dry feet. A house that no footpath joins to a refuge is listed with "no path".
+
+**If you name no refuge, the program guesses.** Each network of footpaths then leads to those of its
+cells that the water reaches last, by the numbers that `levels` prints, and the maps mark them. Decks
+play no part in that guess, so to shelter on a bridge or a platform, you must name it as a refuge.
 
 ## What's proved
 These hold for every survey that's accepted, and every river level.
@@ -89,7 +92,8 @@ These hold for every survey that's accepted, and every river level.
 - No floor is called dry while the river stands above it in a cell that shares an edge with its own.
 - A house has its path exactly when a dry way along footpaths joins it to a refuge.
 - The refuges are exactly those that were read. If there are none, they're exactly the cells of each
-  network of footpaths that stay dry longest, and then no house on a footpath has "no path".
+  network of footpaths that the water reaches last, and then no house on a footpath has "no path".
+- Raising or lowering a deck never moves a refuge.
 - There's a river, every place is on the map, no floor is under the ground or an embankment in its
   cell, and every named refuge is on a footpath.
 

@@ -126,7 +126,7 @@ fn Pen.draw(self, points: Str) -> Html {
   "<polyline points='{points}' fill='none' stroke='{@color}' stroke-width='{@width}' stroke-dasharray='{@dashes}' stroke-linecap='round' stroke-linejoin='round'/>\n"
 }
 
-// A level boardwalk can be one long refuge, which needs just one mark. That's on its first cell.
+// A level path can be one long refuge, which needs just one mark. That's on its first cell.
 fn refuges_to_mark(grid: Grid, cells: [Int]) -> List<Point> {
   var unmarked = Set.of(cells), places = List<Point>()
   for first in cells.sorted() {

@@ -195,7 +195,7 @@ pub fn refuge_cells(plain: Plain, flood: Flood) -> List<Int> {
 
   if not plain.refuges.is_empty() { return plain.refuges.map(place => plain.grid.cell_at(place)) }
 
-  marks = wet_underfoot_from(flood, plain.footpaths)
+  marks = reached_from(flood, plain.footpaths)
   refuges = peaks(flood.grid, marks)
   prove every cell in 0..marks.size {
     is_peak(flood.grid, marks, cell) == is_reached_last(flood, plain.footpaths, cell)
@@ -212,6 +212,16 @@ pub fn refuge_cells(plain: Plain, flood: Flood) -> List<Int> {
   }
 
   refuges
+}
+
+// For each cell on a footpath, the lowest level at which water reaches it, even under a deck.
+fn reached_from(flood: Flood, footpaths: [Footpath]) -> List<Int?> {
+  claim are_marks_of(flood, footpaths, result)
+
+  paved = Set.of(footpaths.flat_map(footpath => copy footpath.line.cells))
+  List.filled_by(flood.surface.size, cell => {
+    if paved.has(cell) { some(flood.wet_from(cell)) } else { none }
+  })
 }
 
 // The cells with the highest mark in each network, where cells that have a mark and share an edge

@@ -146,9 +146,10 @@ proof fn found_is_linked(grid: Grid, marks: [Int?], first: Int, network: [Int], 
 spec fn are_marks_of(flood: Flood, footpaths: [Footpath], marks: [Int?]) -> Bool {
   marks.size == flood.surface.size and every cell, mark in marks {
     (mark is not none) == is_paved(footpaths, cell)
-      and (if mark is some(known) { known > lowest_height })
-      and every level: Int {
-        is_below(level, mark) == is_dry_underfoot(flood, footpaths, cell, level)
+      and if mark is some(known) {
+        known > lowest_height and every level: Int {
+          (level >= known) == river_reaches(flood.grid, flood.surface, flood.river, cell, level)
+        }
       }
   }
 }
@@ -163,7 +164,27 @@ proof fn peaks_are_reached_last(flood: Flood, footpaths: [Footpath], marks: [Int
   }
 
   prove every other, mark in marks {
-    if mark is some(known) { is_dry_underfoot(flood, footpaths, other, known - 1) }
+    if mark is some(known) {
+      river_reaches(flood.grid, flood.surface, flood.river, other, known)
+    }
+  }
+}
+
+// Which cells are reached last depends only on the water, and on where the footpaths run.
+pub proof fn only_courses_count(
+  flood: Flood,
+  same_flood: Flood,
+  footpaths: [Footpath],
+  others: [Footpath],
+  cell: Int,
+) {
+  require flood.grid == same_flood.grid
+  require flood.surface == same_flood.surface, flood.river == same_flood.river
+  require every step: Int { is_paved(footpaths, step) == is_paved(others, step) }
+  claim is_reached_last(flood, footpaths, cell) == is_reached_last(same_flood, others, cell)
+
+  prove every other: Int {
+    are_joined(flood.grid, footpaths, cell, other) == are_joined(flood.grid, others, cell, other)
   }
 }
 
