@@ -191,6 +191,27 @@ test "hills that tie are both refuges, and a deck keeps one open longer" with sc
   })
 }
 
+test "an empty row in a sheet that's saved with tabs is refused" with scenarios {
+  with_tool(() => {
+    write_file(
+      "s.txt",
+      "river 1,1 3,1\nhouse 2,2 150 Weaver\n0\t0\t0\n\t\t\n100\t100\t100\n40\t40\t40\n",
+    )
+
+    expect run_command(each("levels s.txt", "houses s.txt", "maps s.txt 200 --out ."))
+      == CommandResult { exit_code: 1, stderr: "floodwater: s.txt:4: a height is missing\n" }
+    expect read_file("depth-200.svg") is none
+  })
+}
+
+test "tabs above or below a sheet are blank, and so is an empty line in it" with scenarios {
+  features = "river 4,1\npath 1,1 4,4\nrefuge 4,4\nhouse 1,1 400 Ridge house\nbank 300 1,1 4,4\n"
+  sheet = "\t\t\t\n300\t0\t0\t0\n0\t300\t0\t0\n\n0\t0\t300\t0\n0\t0\t0\t300\n\t\t\t\n"
+  with_tool(() => {
+    expect houses_of(features + sheet) == ["1 Ridge house 400 301 301 401"]
+  })
+}
+
 test "a missing file or a wrong command exits with 2" with scenarios {
   with_tool(() => {
     expect run_command("levels x")
