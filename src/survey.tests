@@ -139,13 +139,61 @@ test "a sheet with cells that have no height is refused, wherever they are" {
     cells = List.filled_by(9, cell => if (gaps >> cell) % 2 == 1 { gap } else { "{cell}" })
     rows = cells.chunks(3).map(row => row.join(separator))
 
-    // Tabs with no height after them can't be told from a blank line, or from a narrower sheet.
-    if rows.any(row => row.is_blank()) or rows.all(row => row.trim_chars(" ").ends_with("\t")) {
-      continue
-    }
+    // Tabs with no height after them can't be told from a blank line, or from a narrower sheet,
+    // unless they're all that's on a line between two rows.
+    looks_smaller =
+      rows.any(row => row.is_blank()) or rows.all(row => row.trim_chars(" ").ends_with("\t"))
+    has_empty_row = rows[1] == "\t\t" and not rows[0].is_blank() and not rows[2].is_blank()
+    if looks_smaller and not has_empty_row { continue }
 
     expect complaint("river 1,1\n{rows.join("\n")}") != "accepted"
   }
+}
+
+type Width = Int where 2 <= it <= 4
+type Stray = empty | spaces | spaces_and_tabs | comment | feature
+type SheetLine = measured(Height) | unmeasured | stray(Stray)
+type Sheet = List<SheetLine> where it.size <= 8
+
+table stray_text(stray: Stray) -> Str {
+  :empty           => ""
+  :spaces          => "  "
+  :spaces_and_tabs => "\t \t"
+  :comment         => "# A note"
+  :feature         => "title A plain"
+}
+
+test "every row of a sheet with tabs keeps its place, or the sheet is refused" (
+  sheet: Sheet,
+  width: Width,
+  line_end: u8,
+) {
+  lines = sheet.map(line => match line {
+    :measured(height) => List.filled(width, "{height}").join("\t")
+    :unmeasured => "\t".repeat(width - 1)
+    :stray(stray) => "{stray_text(stray)}"
+  })
+
+  text = (lines + ["river 1,1"]).join(line_ends[Int(line_end) % line_ends.size])
+  first = sheet.find_where(line => line is :measured(_)) else {
+    expect complaint(text) == "0: there are no ground heights"
+    return
+  }
+
+  last = sheet.find_last_where(line => line is :measured(_)) else first
+  var ground = List<Height>()
+  for at in first..=last {
+    match sheet[at] {
+      :measured(height) => ground.grow_by(width, height)
+      :unmeasured => {
+        expect complaint(text) == "{at + 1}: a height is missing"
+        return
+      }
+      :stray(_) => {}
+    }
+  }
+
+  expect parse(text).grid.width == width and parse(text).ground == ground
 }
 
 test "a comment needs no space, and can hide a row or number the columns" {
