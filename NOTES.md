@@ -46,7 +46,10 @@
 - A line of a survey ends at any of Unicode's line breaks: LF, CR LF, CR, a vertical tab, a form
   feed, U+0085, U+2028 or U+2029.
 - A row is refused if it has an empty cell before a comma, or before a tab if no spaces separate its
-  heights. A line of nothing but tabs is blank, and tabs at the end of a row are ignored.
+  heights. Tabs at the end of a row are ignored.
+- A line of nothing but tabs is refused anywhere between the first and last rows of heights, even
+  among other kinds of line. Elsewhere it's blank, and so is any line of just spaces and tabs that
+  has a space.
 - A line that starts with `#` is a comment, unless it looks like a row that starts with a
   spreadsheet's error, such as `#N/A`: as many cells as the map is wide, a capital in the first, and
   no small letters. That's refused.

@@ -56,6 +56,10 @@ COLUMN,ROW, where 1,1 is the top left cell. A line runs straight from each place
 | `refuge PLACE` | A safe place on a footpath, such as the school |
 | `title NAME` | The heading of the maps |
 
+Every cell needs a height, so a line of nothing but tabs between two rows is refused as a row that
+wasn't measured. In a sheet that's saved with tabs, an empty top or bottom row can't be noticed,
+since it looks like a blank line, so check those yourself.
+
 A floor can't be under the ground, or under the crest of an embankment that covers its cell, since
 the survey couldn't say which side the house is on. That includes the extra cells that make a
 diagonal into a staircase. A floor may be level with the crest.

@@ -6,7 +6,7 @@ import ./plain { Bank, Footpath, Height, House, Line, Plain }
 // `line` counts from 1, and is none if the mistake is that something is missing.
 pub data Mistake { line: Int?, message: Text }
 
-// A line of the survey that isn't blank.
+// A line of the survey, and its number.
 data Entry { line: Int, text: Str }
 
 pub fn parse(text: Str) -> Plain {
@@ -21,6 +21,7 @@ pub fn parse(text: Str) -> Plain {
     text.trim_prefix("\u{feff}").lines().flat_map(line => unicode.split_where(line, ends_line))
   for index, line in lines {
     entry = Entry { line: index + 1, text: line.trim() }
+    if is_empty_row(line) and not rows.is_empty() { rows.push(entry) }
     first = entry.text.get(0) else continue
     if first == '#' {
       comments.push(entry)
@@ -31,6 +32,9 @@ pub fn parse(text: Str) -> Plain {
       rows.push(Entry { ..entry, text: line.trim_end() })
     }
   }
+
+  // An empty row only counts between rows of heights. Above or below them, it's a blank line.
+  while rows.last() is some(row) and row.text.is_empty() { _ = rows.pop() }
 
   // The ground comes first, wherever it's written, since the features are checked against it.
   var plain = parse_ground(rows)
@@ -54,6 +58,9 @@ pub fn parse(text: Str) -> Plain {
 fn ends_line(c: Char) -> Bool {
   c is '\r' | '\u{b}' | '\u{c}' | '\u{85}' | '\u{2028}' | '\u{2029}'
 }
+
+// A spreadsheet saves a row with no heights as nothing but tabs.
+fn is_empty_row(line: Str) -> Bool { not line.is_empty() and line.bytes.all(byte => byte == '\t') }
 
 fn parse_ground(rows: [Entry]) -> Plain {
   claim if succeeds { result.is_drawn() and result.is_well_placed() }
