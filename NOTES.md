@@ -1,19 +1,7 @@
 # Notes
 
 ## Open questions
-- **Where does a house's path lead?** The spec says that a house "loses its path", and names no
-  destination. Here a house has its path while someone can walk dry, along footpaths, to a refuge.
-  The teacher may name refuges. If she names none, each network of footpaths leads to its own cells
-  that the water reaches last.
-- **Does the river slope?** The spec has one river level, so the water is level over the whole map,
-  and every height is measured from the gauge's zero. That includes floors: a floor's height isn't
-  the length of its stilts.
-- **Is water that's exactly level with something over it?** Here it isn't. A bank of 300 cm holds at
-  300 and is topped at 301, and the same goes for ground, boardwalks and floors.
-- **May a footpath cross a corner?** Here it may not, so a diagonal path also uses the cells beside
-  it. On a natural ridge that's one cell wide, it's lost as soon as those are wet, though its line on
-  the map is over dry cells. Walkers could be allowed across corners instead, which would keep some
-  paths open longer. A path along a drawn diagonal embankment stays on its crest either way.
+None.
 
 ## Rules that must always hold
 1. Ground is flooded when the river can actually reach it, and only then.
@@ -30,7 +18,13 @@
 9. If no refuge is named, changing the height of a deck never changes where the refuges are.
 
 ## Other rules
-- Water and walkers move between cells that share an edge, never across a corner or off the map.
+- Paths lead to a refuge: a house has its path while someone can walk dry, along footpaths, to one.
+- The water is level over the whole map, and every height is measured from the gauge's zero. That
+  includes floors: a floor's height isn't the length of its stilts.
+- Water that's level with something isn't over it. A bank of 300 cm holds at 300 and is topped at
+  301, and the same goes for ground, boardwalks and floors.
+- Water and walkers move between cells that share an edge, never across a corner or off the map. For
+  a footpath that errs early, which is the safe side.
 - A line covers each cell that it passes through. At an exact corner it also takes the upper of the
   two cells beside it, so a diagonal is a staircase.
 - The river's course is a source along its whole length, and isn't dug into the ground. An

@@ -71,6 +71,10 @@ refuge with dry feet. A house that no footpath joins to a refuge is listed with 
 cells that the water reaches last, by the numbers that `levels` prints, and the maps mark them. Decks
 play no part in that guess, so to shelter on a bridge or a platform, you must name it as a refuge.
 
+A footpath never crosses a corner, so it may be listed as lost early, which is the safe side. A path
+along a diagonal ridge that's one cell wide also needs the cells beside it, and is lost as soon as
+those are wet. Draw such a ridge as an embankment, and the path stays on its crest.
+
 ## What's proved
 These hold for every survey that's accepted, and every river level.
 

@@ -212,6 +212,22 @@ test "tabs above or below a sheet are blank, and so is an empty line in it" with
   })
 }
 
+test "a path along a diagonal ridge is lost early, unless that's an embankment" with scenarios {
+  ridge = """
+    river 3,1
+    path 1,1 3,3
+    refuge 3,3
+    house 1,1 400 Ridge house
+    300   0   0
+      0 300   0
+      0   0 300
+    """
+  with_tool(() => {
+    expect houses_of(ridge) == ["1 Ridge house 400 301 1 401"]
+    expect houses_of("bank 300 1,1 3,3\n" + ridge) == ["1 Ridge house 400 301 301 401"]
+  })
+}
+
 test "a missing file or a wrong command exits with 2" with scenarios {
   with_tool(() => {
     expect run_command("levels x")
