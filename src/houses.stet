@@ -140,10 +140,6 @@ pub proof fn decks_move_no_refuge(plain: Plain, footpaths: List<Footpath>, cell:
   }
 
   if Forecast.of(plain) returns before and Forecast.of(Plain { ..plain, footpaths }) returns after {
-    prove before.flood.surface == after.flood.surface
-    prove before.flood.river == after.flood.river
-    prove every at in 0..footpaths.size { footpaths[at].line == plain.footpaths[at].line }
-    prove every step: Int { is_paved(plain.footpaths, step) == is_paved(footpaths, step) }
     walking.only_courses_count(before.flood, after.flood, plain.footpaths, footpaths, cell)
   }
 }

@@ -34,6 +34,7 @@ pub fn least_costs(grid: Grid, costs: [Int?], starts: [Int]) -> List<Int?> {
 
   var best: List<Int?> = List.filled(costs.size, none), waiting = Heap<Visit>()
   for start in starts {
+    // Nothing has been visited yet, so each cell that has a cost is still waiting.
     invariant every cell in 0..costs.size { is_waiting(best, waiting.items(), cell) }
 
     if costs[start] is some(cost) {

@@ -36,6 +36,7 @@ proof fn step_down(from: Point, to: Point, a: Point, b: Point) {
   either_end(from, to, b)
 
   if from.y <= to.y {
+    // Either way, the argument starts from the line's upper end.
     step_down_from_top(from, to, a, b)
   } else {
     step_down_from_top(to, from, a, b)

@@ -102,8 +102,9 @@ proof fn same_network(grid: Grid, marks: [Int?], first: Int, network: [Int], cel
   link_to_itself(grid, marks, cell)
   share_links(grid, marks, cell, first, cell)
 
-  // Any two cells of the network are linked by way of the first.
+  // Any two cells of the network are linked.
   prove every other in network { are_linked(grid, marks, cell, other) } by {
+    // The link goes by way of the first.
     share_links(grid, marks, cell, first, other)
   }
 }
