@@ -150,10 +150,6 @@ pub spec fn are_joined(grid: Grid, footpaths: [Footpath], from: Int, to: Int) ->
   }
 }
 
-pub spec fn is_dry_underfoot(flood: Flood, footpaths: [Footpath], cell: Int, level: Int) -> Bool {
-  any footpath in footpaths { keeps_feet_dry(flood, footpath, cell, level) }
-}
-
 // Whether the cell is on a footpath, and the water reaches no cell of its network later.
 pub spec fn is_reached_last(flood: Flood, footpaths: [Footpath], cell: Int) -> Bool {
   opaque
@@ -218,9 +214,16 @@ pub fn refuge_cells(plain: Plain, flood: Flood) -> List<Int> {
 fn reached_from(flood: Flood, footpaths: [Footpath]) -> List<Int?> {
   claim are_marks_of(flood, footpaths, result)
 
-  paved = Set.of(footpaths.flat_map(footpath => copy footpath.line.cells))
-  List.filled_by(flood.surface.size, cell => {
-    if paved.has(cell) { some(flood.wet_from(cell)) } else { none }
+  var is_on_path = List.filled(flood.surface.size, false)
+  cells = footpaths.flat_map(footpath => copy footpath.line.cells)
+  for at, cell in cells {
+    invariant every other, is_on in is_on_path { is_on == cells[..at].has(other) }
+
+    is_on_path[cell] = true
+  }
+
+  List.filled_by(is_on_path.size, cell => {
+    if is_on_path[cell] { some(flood.wet_from(cell)) } else { none }
   })
 }
 

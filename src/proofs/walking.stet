@@ -228,7 +228,9 @@ proof fn walk_from_peak(
   link_to_itself(flood.grid, marks, cell)
   climb_to_peak(flood.grid, marks, cell, cell)
   prove every step in 0..marks.size {
-    if is_marked(marks, step) { is_dry_underfoot(flood, footpaths, step, lowest_height) }
+    if is_marked(marks, step) {
+      any footpath in footpaths { keeps_feet_dry(flood, footpath, step, lowest_height) }
+    }
   }
 
   prove every peak in refuges {
