@@ -16,6 +16,10 @@ None.
 7. Heights are whole centimeters, and nothing is rounded.
 8. In a survey that's accepted, no floor is under the ground or under an embankment in its cell.
 9. If no refuge is named, changing the height of a deck never changes where the refuges are.
+10. Every level that `houses` lists for a house's water, path or floor appears exactly once in
+    `gauge`, at that same mark.
+11. Every place where a path is cut goes under at that very mark, and every way that the house had a
+    centimeter lower passes through one of them.
 
 ## Other rules
 - Paths lead to a refuge: a house has its path while someone can walk dry, along footpaths, to one.
@@ -56,3 +60,12 @@ None.
 - A heading, a name or a number that might not fit its place on the map is written smaller.
 - `maps` makes its folder if it's missing, and replaces an earlier map of the same level. If a map
   would replace the survey itself, it saves none.
+- `gauge` writes its numbers without commas, and a house's name as `houses` does.
+- `gauge --out` saves the poster before it prints, so it prints nothing if that can't be saved.
+- The poster's gauge runs between round numbers around its marks, and needn't take in zero. With no
+  marks, it runs from 0 to 100 cm.
+- The poster never cuts or shrinks a name or a title: the page widens. Houses with no path are named
+  under the gauge.
+- A map's columns are numbered along its bottom edge and its rows along its right, at the multiples
+  of 1, 2 or 5 times a power of ten. A side that's shorter than one step has just the number 1.
+- The key moves a little to the right if the rows' numbers need the room.
