@@ -1,4 +1,5 @@
 // The map's cells, and the lines that are drawn across them.
+import graph
 
 part proofs/grid
 
@@ -57,6 +58,23 @@ pub fn Grid.neighbors(self, cell: Size) -> [Int?; 4] {
     if column + 1 < @width { cell + 1 } else { none },
     if cell + @width < @cell_count() { cell + @width } else { none },
   ]
+}
+
+// For each cell, the first cell of its stretch in reading order. Two cells that share an edge are
+// in the same stretch if `are_joined` says so.
+pub fn Grid.stretches(self, are_joined: fn(Size, Size) -> Bool) -> List<Size> {
+  claim result.size == @width * @height
+
+  var sets = graph.UnionFind()
+  for cell in 0..@cell_count() {
+    for neighbor in @neighbors(cell) {
+      if neighbor is some(next) and next < cell and are_joined(cell, next) {
+        _ = sets.union(cell, next)
+      }
+    }
+  }
+
+  sets.labels(@cell_count())
 }
 
 // How far along a straight line a spot is.
