@@ -33,7 +33,7 @@ pub spec fn can_walk(
 pub spec fn is_below(level: Int, mark: Int?) -> Bool { mark is some(known) and level < known }
 
 // For each cell, the lowest level at which all of its footpaths are wet, or none if it has none.
-fn wet_underfoot_from(flood: Flood, footpaths: [Footpath]) -> List<Int?> {
+pub fn wet_underfoot_from(flood: Flood, footpaths: [Footpath]) -> List<Int?> {
   claim result.size == flood.surface.size
   claim every cell, mark in result { (mark is not none) == is_paved(footpaths, cell) }
   claim every mark in result {

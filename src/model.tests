@@ -1,0 +1,114 @@
+// A small village, and a slow model of what the river does to it. The model follows the rules word
+// for word, one level at a time, and shares no code with the program.
+
+const side = 5
+const cell_count = side * side
+
+// These make ties, marks that are a centimeter apart, and floods of just 50 and 51 cm.
+const heights: List<Int> = [-1, 0, 49, 50, 99]
+type Step = Int where 0 <= it <= 4
+
+// Most cells are paved, so that there are loops, dead ends and islands.
+type Way = unpaved | path | boardwalk(Step) | path_on_bank(Step)
+data Plot { ground: Step, way: Way, stilts: Step? }
+
+pub data Village { plots: [Plot; 25], springs: [u8; 2], named_refuges: List<u8> }
+  where named_refuges.size <= 3
+
+fn cell_of(spot: u8) -> Int { Int(spot) % cell_count }
+
+fn place(cell: Int) -> Text { "{cell % side + 1},{cell / side + 1}" }
+
+fn cells_where(is_wanted: fn(Int) -> Bool) -> List<Int> {
+  List.filled_by(cell_count, cell => cell).filter(is_wanted)
+}
+
+fn share_edge(a: Int, b: Int) -> Bool {
+  (a % side - b % side).abs() + (a / side - b / side).abs() == 1
+}
+
+// The cells of `open` that are joined by their edges to one of `starts`, in reading order.
+fn region(starts: [Int], open: [Int]) -> List<Int> {
+  var found = open.filter(cell => starts.has(cell)), at = 0
+  while at < found.size {
+    for cell in open {
+      if share_edge(found[at], cell) { _ = found.push_unique(cell) }
+    }
+
+    at += 1
+  }
+
+  found.sorted()
+}
+
+fn Plot.surface(self) -> Int {
+  heights[if @way is :path_on_bank(crest) { max(crest, @ground) } else { @ground }]
+}
+
+fn Plot.floor(self) -> Int {
+  @surface() + 1 + heights[@stilts else panic("there's no house")]
+}
+
+// The cells that have houses, in the survey's order, which isn't reading order.
+pub fn Village.homes(self) -> List<Int> {
+  cells_where(cell => @plots[cell].stilts is not none).sorted_by(cell => cell * 7 % cell_count)
+}
+
+pub fn Village.survey(self) -> Text {
+  var lines = @plots.chunks(side).map(row => row.map(plot => "{heights[plot.ground]}").join(" "))
+  for spring in @springs { lines.push("river {place(cell_of(spring))}") }
+  for refuge in @named() { lines.push("refuge {place(refuge)}") }
+  for home in @homes() {
+    lines.push("house {place(home)} {@plots[home].floor()} H{home}")
+  }
+
+  for cell, plot in @plots {
+    match plot.way {
+      :unpaved => {}
+      :path => lines.push("path {place(cell)}")
+      :boardwalk(deck) => lines.push("boardwalk {heights[deck]} {place(cell)}")
+      :path_on_bank(crest) => lines.push("bank {heights[crest]} {place(cell)}\npath {place(cell)}")
+    }
+  }
+
+  lines.join("\n")
+}
+
+fn Village.paved(self) -> List<Int> { cells_where(cell => @plots[cell].way != :unpaved) }
+
+fn Village.named(self) -> List<Int> {
+  @named_refuges.map(cell_of).filter(cell => @paved().has(cell))
+}
+
+fn Village.wet(self, level: Int) -> List<Int> {
+  region(@springs.map(cell_of), cells_where(cell => @plots[cell].surface() < level))
+}
+
+// The cells whose footpaths are out of the water.
+pub fn Village.walkable(self, level: Int) -> List<Int> {
+  wet = @wet(level)
+  @paved().filter(cell => {
+    not wet.has(cell) or (@plots[cell].way is :boardwalk(deck) and level <= heights[deck])
+  })
+}
+
+fn Village.refuges(self) -> List<Int> {
+  if not @named().is_empty() { return @named() }
+  floods = heights.map(height => @wet(height + 1))
+  @paved().filter(cell => {
+    network = region([cell], @paved())
+    floods.all(wet => not wet.has(cell) or network.all(other => wet.has(other)))
+  })
+}
+
+// The cells that have a dry way to a refuge that uses none of `avoided`.
+pub fn Village.with_way(self, level: Int, avoided: [Int]) -> List<Int> {
+  region(@refuges(), @walkable(level).filter(cell => not avoided.has(cell)))
+}
+
+// Where the path is cut, for a house that loses it at this level.
+pub fn Village.cut(self, home: Int, level: Int) -> List<Int> {
+  if not @walkable(level).has(home) { return [home] }
+  near = region([home], @walkable(level))
+  @with_way(level - 1, near).filter(cell => near.any(other => share_edge(cell, other)))
+}
