@@ -93,7 +93,7 @@ pub fn Village.walkable(self, level: Int) -> List<Int> {
 }
 
 fn Village.refuges(self) -> List<Int> {
-  if not @named().is_empty() { return @named() }
+  if not @named().is_empty() { return cells_where(cell => @named().has(cell)) }
   floods = heights.map(height => @wet(height + 1))
   @paved().filter(cell => {
     network = region([cell], @paved())
@@ -111,4 +111,78 @@ pub fn Village.cut(self, home: Int, level: Int) -> List<Int> {
   if not @walkable(level).has(home) { return [home] }
   near = region([home], @walkable(level))
   @with_way(level - 1, near).filter(cell => near.any(other => share_edge(cell, other)))
+}
+
+fn places(cells: [Int]) -> Text {
+  names = cells.map(place)
+  if names.size <= 3 { names.join(" ") } else { "{names[..3].join(" ")} and {names.size - 3} more" }
+}
+
+fn Village.sudden_floods(self, level: Int) -> List<Text> {
+  earlier = @wet(level - 1)
+  fresh = @wet(level).filter(cell => not earlier.has(cell))
+  var lines = List<Text>()
+  for first in fresh {
+    stretch = region([first], fresh)
+    depth = stretch.map(cell => level - @plots[cell].surface()).max() else panic("it has a cell")
+    if stretch[0] != first or depth <= 50 { continue }
+    inlets = stretch.filter(cell => {
+      @springs.map(cell_of).has(cell) or earlier.any(other => share_edge(cell, other))
+    })
+
+    lines.push(
+      "Sudden flood: {stretch.size} cells, up to {depth} cm deep, entering at {places(inlets)}"
+    )
+  }
+
+  lines
+}
+
+fn Village.wet_floors(self, level: Int) -> List<Int> {
+  wet = @wet(level)
+  @homes().filter(home => wet.has(home) and level > @plots[home].floor())
+}
+
+// Those of `cells` that join or leave a set as the river rises to this level.
+fn changing(cells: [Int], level: Int, set_at: fn(Int) -> List<Int>) -> List<Int> {
+  (before, after) = (set_at(level - 1), set_at(level))
+  cells.filter(cell => before.has(cell) != after.has(cell))
+}
+
+fn Village.events(self, level: Int) -> List<Text> {
+  var lines = @sudden_floods(level)
+  lost = changing(@refuges(), level, at => @walkable(at))
+  if not lost.is_empty() { lines.push("Refuge lost: {places(lost)}") }
+  for home in changing(@homes(), level, at => @wet(at)) { lines.push("Water beneath: H{home}") }
+  for home in changing(@homes(), level, at => @with_way(at, [])) {
+    lines.push("Path lost: H{home}, cut at {places(@cut(home, level))}")
+  }
+
+  for home in changing(@homes(), level, at => @wet_floors(at)) { lines.push("Floor wet: H{home}") }
+
+  lines
+}
+
+// The lines that `gauge` prints.
+pub fn Village.gauge(self) -> List<Text> {
+  var lines: List<Text> = ["# What happens at each mark on the gauge."]
+  for home in @homes() {
+    if not @with_way(heights[0], []).has(home) { lines.push("No path: H{home}") }
+  }
+
+  // Nothing changes until the river tops some ground, crest, deck or floor.
+  for top in Set.of(heights + @homes().map(home => @plots[home].floor())).keys().sorted() {
+    level = top + 1
+    events = @events(level)
+    if events.is_empty() { continue }
+    with_way = @with_way(level, [])
+    cut_off = @homes().count(home => not with_way.has(home))
+    lines.push(
+      "{level} cm: wet cells {@wet(level).size}, houses with no dry path {cut_off}, "
+        + "wet floors {@wet_floors(level).size}"
+    )
+    lines.append(events.map(event => "  {event}"))
+  }
+
+  lines
 }
