@@ -4,6 +4,7 @@ import io
 import system
 import ./flood { Flood }
 import ./houses { Forecast }
+import ./marks
 import ./picture
 import ./plain { Height, Plain }
 import ./report
@@ -14,6 +15,7 @@ type Command =
   | levels(survey: cli.File)  // print the lowest river level that wets each cell
   | houses(survey: cli.File)  // list when each house loses its path, and when its floor gets wet
   | maps(survey: cli.File, levels: Levels, Destination)  // save a depth map for each river level
+  | gauge(survey: cli.File)  // list what happens at each mark on the gauge
 
 type Levels = List<Height> where it.size > 0
 
@@ -65,6 +67,10 @@ fn run(command: Command) {
       save_maps(forecast, levels, destination.out.path(), file.path()) catch io.Error(e) {
         fail Failure.write_failed("{e}")
       }
+    }
+    :gauge(file) => {
+      forecast = Forecast.of(read_plain(file))
+      print(report.mark_list(forecast, marks.find(forecast)))
     }
   }
 }

@@ -115,7 +115,9 @@ test "a mistake in the survey is reported with its line" with scenarios {
     }
 
     write_file("bad.txt", "1 2\n")
-    expect run_command(each("levels bad.txt", "houses bad.txt", "maps bad.txt 5 --out maps"))
+    expect run_command(
+      each("levels bad.txt", "houses bad.txt", "gauge bad.txt", "maps bad.txt 5 --out maps")
+    )
       == CommandResult {
         exit_code: 1,
         stderr: "floodwater: bad.txt: there's no river: add a line such as `river 1,5 20,7`\n",
@@ -126,7 +128,9 @@ test "a mistake in the survey is reported with its line" with scenarios {
 test "a floor under an embankment is refused, with no list and no map" with scenarios {
   with_tool(() => {
     write_file("s.txt", "river 1,1\nhouse 3,1 150 Ferry house\nbank 300 3,1\n0 50 100 100\n")
-    expect run_command(each("levels s.txt", "houses s.txt", "maps s.txt 200 --out ."))
+    expect run_command(
+      each("levels s.txt", "houses s.txt", "gauge s.txt", "maps s.txt 200 --out .")
+    )
       == CommandResult {
         exit_code: 1,
         stderr: "floodwater: s.txt:2: the floor at 150 is under the embankment's crest at 300: "
@@ -198,8 +202,9 @@ test "an empty row in a sheet that's saved with tabs is refused" with scenarios 
       "river 1,1 3,1\nhouse 2,2 150 Weaver\n0\t0\t0\n\t\t\n100\t100\t100\n40\t40\t40\n",
     )
 
-    expect run_command(each("levels s.txt", "houses s.txt", "maps s.txt 200 --out ."))
-      == CommandResult { exit_code: 1, stderr: "floodwater: s.txt:4: a height is missing\n" }
+    expect run_command(
+      each("levels s.txt", "houses s.txt", "gauge s.txt", "maps s.txt 200 --out .")
+    ) == CommandResult { exit_code: 1, stderr: "floodwater: s.txt:4: a height is missing\n" }
     expect read_file("depth-200.svg") is none
   })
 }
@@ -243,4 +248,198 @@ test "a reader that goes away ends the tool with 141" with scenarios {
     process.close_output()
     expect process.wait_for_exit(1m) == 141
   })
+}
+
+fn expect_marks(text: Str, expected: [Str]) {
+  write_file("s.txt", text)
+  stdout = "# What happens at each mark on the gauge.\n" + expected.map(line => "{line}\n").join("")
+  expect run_command("gauge s.txt") == CommandResult { stdout }
+}
+
+test "gauge reads the small plain mark by mark" with scenarios {
+  text = """
+    # The river is on the left, and there's a hollow behind a diagonal bank.
+    title A small plain
+    river 1,1 1,4
+    bank 300 6,1 3,4
+    path 2,1 7,1 7,4
+    boardwalk 150 2,1 4,1
+    refuge 7,4
+    house 2,1 250 Ferry house
+    house 7,2 120 Rice barn
+
+    0 90 100 110 120 120  60
+    0 90 100 110 100  50  60
+    0 90 100 100  40  50 200
+    0 80  90  60  40 150 400
+    """
+  with_tool(() => {
+    expect_marks(text, [
+      "91 cm: wet cells 8, houses with no dry path 0, wet floors 0",
+      "  Water beneath: Ferry house",
+      "151 cm: wet cells 11, houses with no dry path 1, wet floors 0",
+      "  Path lost: Ferry house, cut at 2,1",
+      "251 cm: wet cells 11, houses with no dry path 1, wet floors 1",
+      "  Floor wet: Ferry house",
+      "301 cm: wet cells 27, houses with no dry path 2, wet floors 2",
+      "  Sudden flood: 16 cells, up to 261 cm deep, entering at 5,1 4,2 3,3 and 1 more",
+      "  Water beneath: Rice barn",
+      "  Path lost: Rice barn, cut at 7,2",
+      "  Floor wet: Rice barn",
+      "401 cm: wet cells 28, houses with no dry path 2, wet floors 2",
+      "  Refuge lost: 7,4",
+    ])
+  })
+}
+
+test "gauge blames both ways out, but no dead end, and names a refuge once" with scenarios {
+  text = """
+    river 1,3 7,3
+    path 1,1 7,1
+    path 4,1 4,2
+    refuge 7,1
+    refuge 1,1
+    refuge 7,1
+    house 4,1 250 Weaver
+    house 3,1 250 Potter
+    300 100 200 200 200 100 300
+    50 50 50 100 50 50 50
+    0 0 0 0 0 0 0
+    """
+  with_tool(() => {
+    expect_marks(text, [
+      "101 cm: wet cells 16, houses with no dry path 2, wet floors 0",
+      "  Path lost: Weaver, cut at 2,1 6,1",
+      "  Path lost: Potter, cut at 2,1 6,1",
+      "201 cm: wet cells 19, houses with no dry path 2, wet floors 0",
+      "  Water beneath: Weaver",
+      "  Water beneath: Potter",
+      "251 cm: wet cells 19, houses with no dry path 2, wet floors 2",
+      "  Floor wet: Weaver",
+      "  Floor wet: Potter",
+      "301 cm: wet cells 21, houses with no dry path 2, wet floors 2",
+      "  Refuge lost: 1,1 7,1",
+    ])
+  })
+}
+
+test "gauge doesn't blame a dip in a loop that the family can walk around" with scenarios {
+  text = """
+    river 1,1 6,1
+    river 1,5 6,5
+    path 1,2 3,2 3,4 1,4 1,2
+    path 3,4 6,4
+    refuge 6,4
+    house 1,3 260 Midwife
+    house 5,4 260 Eel fisher
+    0 0 0 0 0 0
+    200 100 200 20 20 20
+    200 200 200 20 20 20
+    200 200 200 100 100 300
+    0 0 0 0 0 0
+    """
+  with_tool(() => {
+    expect_marks(text, [
+      "101 cm: wet cells 21, houses with no dry path 2, wet floors 0",
+      "  Water beneath: Eel fisher",
+      "  Path lost: Midwife, cut at 4,4",
+      "  Path lost: Eel fisher, cut at 5,4",
+      "201 cm: wet cells 29, houses with no dry path 2, wet floors 0",
+      "  Water beneath: Midwife",
+      "261 cm: wet cells 29, houses with no dry path 2, wet floors 2",
+      "  Floor wet: Midwife",
+      "  Floor wet: Eel fisher",
+      "301 cm: wet cells 30, houses with no dry path 2, wet floors 2",
+      "  Refuge lost: 6,4",
+    ])
+  })
+}
+
+test "gauge reports each stretch that's suddenly more than 50 cm deep" with scenarios {
+  text = """
+    river 3,1
+    river 7,1
+    river 10,1
+    51 100 0 100 50 500 100 -20 500 0 80 10 80 40
+    """
+  with_tool(() => {
+    expect_marks(text, [
+      "81 cm: wet cells 6, houses with no dry path 0, wet floors 0",
+      "  Sudden flood: 4 cells, up to 71 cm deep, entering at 11,1",
+      "101 cm: wet cells 12, houses with no dry path 0, wet floors 0",
+      "  Sudden flood: 2 cells, up to 51 cm deep, entering at 4,1",
+      "  Sudden flood: 2 cells, up to 121 cm deep, entering at 7,1",
+    ])
+  })
+}
+
+test "gauge names houses with no path, and loses guessed refuges one by one" with scenarios {
+  text = """
+    river 1,2 5,2
+    path 1,1 5,1
+    boardwalk 450 3,1
+    boardwalk 260 5,1
+    house 5,1 400 East hill
+    house 3,1 460 Platform
+    house 2,2 120 Fish trap
+    house 1,1 400 West hill
+    200 80 50 120 200
+    -30 -30 -30 -30 -30
+    """
+  with_tool(() => {
+    expect_marks(text, [
+      "No path: Fish trap",
+      "-29 cm: wet cells 5, houses with no dry path 1, wet floors 0",
+      "  Water beneath: Fish trap",
+      "51 cm: wet cells 6, houses with no dry path 1, wet floors 0",
+      "  Water beneath: Platform",
+      "121 cm: wet cells 8, houses with no dry path 2, wet floors 1",
+      "  Path lost: Platform, cut at 4,1",
+      "  Floor wet: Fish trap",
+      "201 cm: wet cells 10, houses with no dry path 3, wet floors 1",
+      "  Refuge lost: 1,1",
+      "  Water beneath: East hill",
+      "  Water beneath: West hill",
+      "  Path lost: West hill, cut at 1,1",
+      "261 cm: wet cells 10, houses with no dry path 4, wet floors 1",
+      "  Refuge lost: 5,1",
+      "  Path lost: East hill, cut at 5,1",
+      "401 cm: wet cells 10, houses with no dry path 4, wet floors 3",
+      "  Floor wet: East hill",
+      "  Floor wet: West hill",
+      "461 cm: wet cells 10, houses with no dry path 4, wet floors 4",
+      "  Floor wet: Platform",
+    ])
+  })
+}
+
+test "gauge cuts a path at its refuge, if that's what goes under" with scenarios {
+  text = """
+    river 1,1
+    bank 300 2,1
+    boardwalk 350 3,1 4,1
+    boardwalk 120 5,1
+    refuge 5,1
+    house 3,1 360 Duck keeper
+    0 50 40 40 60
+    """
+  with_tool(() => {
+    expect_marks(text, [
+      "301 cm: wet cells 5, houses with no dry path 1, wet floors 0",
+      "  Sudden flood: 4 cells, up to 261 cm deep, entering at 2,1",
+      "  Refuge lost: 5,1",
+      "  Water beneath: Duck keeper",
+      "  Path lost: Duck keeper, cut at 5,1",
+      "361 cm: wet cells 5, houses with no dry path 1, wet floors 1",
+      "  Floor wet: Duck keeper",
+    ])
+  })
+}
+
+test "gauge prints just its heading if nothing happens" with scenarios {
+  text = """
+    river 1,1
+    0 10 20
+    """
+  with_tool(() => { expect_marks(text, []) })
 }

@@ -31,3 +31,7 @@ test "$(tail -n 1 houses | tr -s ' ')" = '999 House 999 1299 251 251 1300'
 "$PROGRAM" maps survey.txt 250 251 --out maps
 grep -qF 'Water covers 250,749 of 1,001,000 cells.' maps/depth-250.svg
 grep -qF 'Water covers 501,499 of 1,001,000 cells.' maps/depth-251.svg
+
+"$PROGRAM" gauge survey.txt > marks
+grep -qx '251 cm: wet cells 501499, houses with no dry path 999, wet floors 0' marks
+grep -qx '  Sudden flood: 250750 cells, up to 251 cm deep, entering at 500,501' marks
