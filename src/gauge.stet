@@ -11,10 +11,10 @@ const max_steps = 12
 const number_width = 50
 
 // The gauge has a number at each multiple of `step` from `low` to `high`.
-data Scale { low: Int, high: Int, step: Int } where low < high, step > 0
+pub data Scale { low: Int, high: Int, step: Int } where low < high, step > 0
 
 // The finest scale in steps of 1, 2 or 5 times a power of ten that covers both levels.
-fn Scale.covering(lowest: Int, highest: Int) -> Scale {
+pub fn Scale.covering(lowest: Int, highest: Int) -> Scale {
   claim result.low <= lowest and highest < result.high
   claim result.low % result.step == 0 and result.high % result.step == 0
 
@@ -31,7 +31,7 @@ fn Scale.covering(lowest: Int, highest: Int) -> Scale {
 }
 
 // How many pixels below the top of the gauge a level is.
-fn Scale.y(self, level: Int, height: Int) -> Int { (@high - level) * height / (@high - @low) }
+pub fn Scale.y(self, level: Int, height: Int) -> Int { (@high - level) * height / (@high - @low) }
 
 // It runs from zero to the highest floor or embankment, so it's the same on all of a survey's maps
 // unless the river is beyond that.

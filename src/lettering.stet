@@ -13,10 +13,20 @@ fn width_of(c: Char) -> Int {
   }
 }
 
-// The font size for words that have `room` pixels, which is `size` if they're sure to fit.
-pub fn size_to_fit(words: Str, size: F64, room: Int, is_bold: Bool = false) -> F64 {
+// At most how wide the words are, as a multiple of the font's size.
+fn measure(words: Str, is_bold: Bool) -> F64 {
   // Accents are split from their letters, and take no room.
   percent = unicode.nfd(words).char_list().sum(width_of)
-  width = F64(percent) / 100.0 * if is_bold { 1.2 } else { 1.0 }
+  F64(percent) / 100.0 * if is_bold { 1.2 } else { 1.0 }
+}
+
+// The pixels that the words need at this font size.
+pub fn room_for(words: Str, size: Int, is_bold: Bool = false) -> Int {
+  (measure(words, is_bold) * F64(size)).ceil().to_int() else panic("words have a finite width")
+}
+
+// The font size for words that have `room` pixels, which is `size` if they're sure to fit.
+pub fn size_to_fit(words: Str, size: F64, room: Int, is_bold: Bool = false) -> F64 {
+  width = measure(words, is_bold)
   if width * size <= F64(room) { size } else { (100.0 * F64(room) / width).floor() / 100.0 }
 }

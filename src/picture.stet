@@ -40,10 +40,10 @@ table Pen   | color: Str | width: F64 | dashes: Str {
 }
 
 // How a house is marked.
-table Plight | color: Str | ink: Str  | label: Str {
-  safe       | "#ffffff"  | "#25313b" | "House with a dry path"
-  cut_off    | "#ff9d2e"  | "#25313b" | "House with no dry path"
-  floor_wet  | "#c81e2e"  | "#ffffff" | "House with a wet floor"
+pub table Plight | color: Str | ink: Str  | label: Str {
+  safe           | "#ffffff"  | "#25313b" | "House with a dry path"
+  cut_off        | "#ff9d2e"  | "#25313b" | "House with no dry path"
+  floor_wet      | "#c81e2e"  | "#ffffff" | "House with a wet floor"
 }
 
 pub fn depth_map(forecast: Forecast, level: Height) -> Text {
@@ -201,14 +201,14 @@ pub proof fn marks_are_true(forecast: Forecast, outlook: Outlook, level: Height)
   }
 }
 
-fn house_symbol(plight: Plight, number: Str) -> Html {
+pub fn house_symbol(plight: Plight, number: Str) -> Html {
   """
     <path d="M-6 6v5M6 6v5M-8 6v-10l8 -6l8 6v10z" fill="{plight.color}" stroke="#25313b" stroke-width="1.3" stroke-linejoin="round"/>
     <text y="3.5" font-size="{size_to_fit(number, 9.5, 18, is_bold: true)}" font-weight="bold" text-anchor="middle" fill="{plight.ink}">{number}</text>
     """
 }
 
-fn refuge_symbol() -> Html {
+pub fn refuge_symbol() -> Html {
   "<circle r='8' fill='#1c7c3c' stroke='#ffffff' stroke-width='1.5'/><path d='M-4.5 3.5l4.5 -8l4.5 8z' fill='#ffffff'/>"
 }
 
