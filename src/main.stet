@@ -4,9 +4,10 @@ import io
 import system
 import ./flood { Flood }
 import ./houses { Forecast }
-import ./marks
+import ./marks { Mark }
 import ./picture
 import ./plain { Height, Plain }
+import ./poster
 import ./report
 import ./survey
 
@@ -15,7 +16,7 @@ type Command =
   | levels(survey: cli.File)  // print the lowest river level that wets each cell
   | houses(survey: cli.File)  // list when each house loses its path, and when its floor gets wet
   | maps(survey: cli.File, levels: Levels, Destination)  // save a depth map for each river level
-  | gauge(survey: cli.File)  // list what happens at each mark on the gauge
+  | gauge(survey: cli.File, PosterOptions)  // list what happens at each mark on the gauge
 
 type Levels = List<Height> where it.size > 0
 
@@ -23,8 +24,13 @@ data Destination {
   out: cli.File,  // the folder to save in, as depth-LEVEL.svg
 }
 
+data PosterOptions {
+  out: cli.File?,  // a folder to save a poster in, as gauge.svg
+}
+
 Command is cli.Cli
 Destination is cli.Cli { out as "-o --out FOLDER" }
+PosterOptions is cli.Cli { out as "-o --out FOLDER" }
 
 // The ways that a run can fail. Each one holds the message for the user.
 type Failure = bad_survey(Text) | read_failed(Text) | write_failed(Text)
@@ -58,6 +64,16 @@ fn save_maps(forecast: Forecast, levels: [Height], folder: Path, survey_path: Pa
   }
 }
 
+fn save_poster(forecast: Forecast, found: [Mark], folder: Path, survey_path: Path) {
+  io.make_folders(folder)
+  path: Path = "{folder}/gauge.svg"
+  if io.is_same_file(survey_path, path) {
+    fail Failure.write_failed("the poster would replace the survey")
+  }
+
+  io.save(path, poster.draw(forecast, found))
+}
+
 fn run(command: Command) {
   match command {
     :levels(file) => print(report.levels(Flood.of(read_plain(file))))
@@ -68,9 +84,18 @@ fn run(command: Command) {
         fail Failure.write_failed("{e}")
       }
     }
-    :gauge(file) => {
+    :gauge(file, options) => {
       forecast = Forecast.of(read_plain(file))
-      print(report.mark_list(forecast, marks.find(forecast)))
+      found = marks.find(forecast)
+
+      // The poster comes first, so that it's saved even if the list's reader goes away.
+      if options.out is some(folder) {
+        save_poster(forecast, found, folder.path(), file.path()) catch io.Error(e) {
+          fail Failure.write_failed("{e}")
+        }
+      }
+
+      print(report.mark_list(forecast, found))
     }
   }
 }

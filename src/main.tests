@@ -254,6 +254,11 @@ fn expect_marks(text: Str, expected: [Str]) {
   write_file("s.txt", text)
   stdout = "# What happens at each mark on the gauge.\n" + expected.map(line => "{line}\n").join("")
   expect run_command("gauge s.txt") == CommandResult { stdout }
+  expect read_file("gauge.svg") is none
+
+  forecast = Forecast.of(survey.parse(text))
+  expect run_command("gauge s.txt --out posters/new") == CommandResult { stdout }
+  expect read_file("posters/new/gauge.svg") == poster.draw(forecast, marks.find(forecast))
 }
 
 test "gauge reads the small plain mark by mark" with scenarios {
@@ -442,4 +447,25 @@ test "gauge prints just its heading if nothing happens" with scenarios {
     0 10 20
     """
   with_tool(() => { expect_marks(text, []) })
+}
+
+test "gauge replaces an earlier poster" with scenarios {
+  with_tool(() => {
+    forecast = Forecast.of(survey.parse(village))
+    write_file("gauge.svg", "an earlier poster")
+    expect run_command("gauge village.txt -o .").exit_code == 0
+    expect read_file("gauge.svg") == poster.draw(forecast, marks.find(forecast))
+  })
+}
+
+test "gauge never saves over the survey, and needs a folder that it can write" with scenarios {
+  with_tool(() => {
+    write_file("gauge.svg", village)
+    expect run_command("gauge gauge.svg --out .")
+      == CommandResult { exit_code: 3, stderr: "floodwater: the poster would replace the survey\n" }
+
+    result = run_command("gauge gauge.svg --out gauge.svg")
+    expect result.exit_code == 3 and result.stdout == ""
+    expect read_file("gauge.svg") == village
+  })
 }

@@ -1,11 +1,16 @@
 #!/bin/sh
-# Has a browser measure the words on some maps. None may leave the page or run into others.
+# Has a browser measure the words on maps and posters. None may leave the page or run into others.
 set -eu
 
 if ! command -v chromium > /dev/null; then
   echo "Chromium isn't installed" > "$SKIP_FILE"
   exit 0
 fi
+
+add_poster() {
+  "$PROGRAM" gauge survey.txt --out maps > marks
+  cat maps/gauge.svg >> page.html
+}
 
 # Adds a map to the page, given its title, its houses' name and the river's level.
 add_map() {
@@ -28,11 +33,23 @@ for letter in $ascii ệ Ŵ Æ Щ Ω ش 漢 — 🏠; do
   for count in 12 26 200; do
     name=$(for _ in $(seq "$count"); do printf %s "$letter"; done)
     add_map "$name" "$name" 250
+    add_poster
+
+    # Under a short title, it's the name that sets a poster's width.
+    printf 'river 1,1\nhouse 1,1 5 %s\n0\n' "$name" > survey.txt
+    add_poster
   done
 done
 
 # The gauge's numbers grow with the level.
 for level in 99999 -999999 1000000000 -1000000000; do add_map 'Heron Bend' Ada "$level"; done
+
+# Sixty marks that are a centimeter apart, on a short gauge and on the longest.
+for height in 290 1000000000; do
+  printf 'river 1,1\npath 2,1\n-%s %s\n' "$height" "$height" > survey.txt
+  for floor in $(seq 300 359); do echo "house 1,1 $floor Door $floor"; done >> survey.txt
+  add_poster
+done
 
 # Liberation Sans is as wide as Arial, and DejaVu Sans is among the widest that browsers choose.
 cat >> page.html <<'END'
@@ -45,7 +62,8 @@ for (const font of ["Liberation Sans", "DejaVu Sans"]) {
     for (const text of map.querySelectorAll("text")) {
       const box = text.getBoundingClientRect(), words = `${font}: ${text.textContent}`;
       if (box.width == 0) continue;
-      if (box.left < page.left || box.right > page.right) faults.push(`off the page in ${words}`);
+      if (box.left < page.left || box.right > page.right
+        || box.top < page.top || box.bottom > page.bottom) faults.push(`off the page in ${words}`);
       const meets = other => box.left < other.right && other.left < box.right
         && box.top < other.bottom && other.top < box.bottom;
       if (earlier.some(meets)) faults.push(`run into in ${words}`);
