@@ -52,6 +52,7 @@ pub fn depth_map(forecast: Forecast, level: Height) -> Text {
   page_height = list_top + list_rows(forecast.outlooks) * row_height + 10
   heading = "{plain.title} with the river at {level} cm"
   heading_size = size_to_fit(heading, 24.0, page_width - map_left - 10, is_bold: true)
+  (symbols, has_leaders) = village(forecast, level)
   page: Html = """
     <svg xmlns="http://www.w3.org/2000/svg" width="{page_width}" height="{page_height}" viewBox="0 0 {page_width} {page_height}" font-family="sans-serif" font-size="13" fill="#25313b">
     <title>{heading}</title>
@@ -60,10 +61,10 @@ pub fn depth_map(forecast: Forecast, level: Height) -> Text {
     <text x="{map_left}" y="60" font-size="15">{summary(cells)} {house_summary(forecast.outlooks, level)}</text>
     <g transform="translate({map_left} {map_top})">
     {landscape(plain, cells, level)}
-    {village(forecast, level)}
+    {symbols}
     </g>
     <g transform="translate({map_left - 24} {map_top})">{gauge.draw(forecast, level, map_height)}</g>
-    {key()}
+    {key(has_leaders)}
     {house_list(forecast.outlooks, level)}
     </svg>
 
@@ -142,7 +143,8 @@ fn refuges_to_mark(grid: Grid, cells: [Int]) -> List<Point> {
   places
 }
 
-fn village(forecast: Forecast, level: Height) -> Html {
+// The houses and refuges, and whether any of them was moved aside.
+fn village(forecast: Forecast, level: Height) -> (Html, Bool) {
   grid = forecast.plain.grid
   var places = List<crowding.Spot>(), symbols = List<Html>()
   for index, outlook in forecast.outlooks {
@@ -166,7 +168,7 @@ fn village(forecast: Forecast, level: Height) -> Html {
     layer.push("<g transform='translate({coordinates(spot)})'>{symbols[at]}</g>\n")
   }
 
-  "{leaders}{under}{over}"
+  ("{leaders}{under}{over}", not leaders.is_empty())
 }
 
 // The line from a symbol that was moved aside to its place.
@@ -285,7 +287,7 @@ fn paint(grid: Grid, cells: [Shade], color_of: fn(Shade) -> Text?) -> List<Html>
   paths
 }
 
-fn key() -> List<Html> {
+fn key(has_leaders: Bool) -> List<Html> {
   var rows = Band.all.map(band => (swatch(band.color), "{band.label}"))
   rows.push((swatch(shades.sheltered_color), "Dry, though lower than the river"))
   rows.push((land_swatch(), "Dry land, from low to high"))
@@ -296,12 +298,10 @@ fn key() -> List<Html> {
   rows.push((dots(sample), "Any of those, under water"))
   for plight in Plight.all { rows.push((house_symbol(plight, ""), "{plight.label}")) }
   rows.push((refuge_symbol(), "Refuge, where the paths lead"))
-  rows.push(
-    (
-      leader(crowding.Spot { x: -100, y: 0 }, crowding.Spot { x: 110, y: 0 }),
-      "From a crowded symbol to its place",
-    )
-  )
+  if has_leaders {
+    line = leader(crowding.Spot { x: -100, y: 0 }, crowding.Spot { x: 110, y: 0 })
+    rows.push((line, "From a crowded symbol to its place"))
+  }
 
   List.filled_by(
     rows.size,

@@ -321,6 +321,19 @@ test "a house that there's no room for is still drawn, under the others" {
   expect numbers.last_where(number => number.origin == numbers[0].origin)?.words == "1"
 }
 
+test "the key has the pink line only when a house or a refuge was moved" {
+  for (neighbor, moved) in [
+    ("", 0),
+    ("house 2,1 9 Bo", 0),
+    ("house 1,1 9 Bo", 1),
+    ("path 1,1", 1),
+  ] {
+    svg = draw("river 1,1\nhouse 1,1 9 Ada\n{neighbor}\n0 0", 5)
+    expect svg.count("From a crowded symbol to its place") == moved
+    expect Picture.read(svg).all("line").size == 2 * moved
+  }
+}
+
 test "the key gives each of its colors one meaning" {
   expect Set.of(Plight.all.map(plight => "{plight.color}")).size == Plight.all.size
   expect Set.of(Pen.all.map(pen => "{pen.color}")).size == Pen.all.size
