@@ -68,4 +68,5 @@ None.
   under the gauge.
 - A map's columns are numbered along its bottom edge and its rows along its right, at the multiples
   of 1, 2 or 5 times a power of ten. A side that's shorter than one step has just the number 1.
+- Those numbers stand beyond any symbol that was moved off the plain, on longer ticks.
 - The key moves a little to the right if the rows' numbers need the room.

@@ -9,6 +9,7 @@ import ./grid { Grid, Point, number_of }
 import ./houses { Forecast, Outlook, is_true_at }
 import ./lettering { size_to_fit }
 import ./plain { Height, Line, Plain }
+import ./rulers { Rulers }
 import ./shades { Band, Shade }
 import ./walking { can_walk }
 
@@ -52,7 +53,8 @@ pub fn depth_map(forecast: Forecast, level: Height) -> Text {
   page_height = list_top + list_rows(forecast.outlooks) * row_height + 10
   heading = "{plain.title} with the river at {level} cm"
   heading_size = size_to_fit(heading, 24.0, page_width - map_left - 10, is_bold: true)
-  (symbols, has_leaders) = village(forecast, level)
+  symbols = village(forecast, level)
+  numbers = Rulers { grid: plain.grid, cell_size: cell_size(plain.grid), moved: symbols.moved }
   page: Html = """
     <svg xmlns="http://www.w3.org/2000/svg" width="{page_width}" height="{page_height}" viewBox="0 0 {page_width} {page_height}" font-family="sans-serif" font-size="13" fill="#25313b">
     <title>{heading}</title>
@@ -61,10 +63,11 @@ pub fn depth_map(forecast: Forecast, level: Height) -> Text {
     <text x="{map_left}" y="60" font-size="15">{summary(cells)} {house_summary(forecast.outlooks, level)}</text>
     <g transform="translate({map_left} {map_top})">
     {landscape(plain, cells, level)}
-    {symbols}
+    {numbers.draw()}
+    {symbols.drawing}
     </g>
     <g transform="translate({map_left - 24} {map_top})">{gauge.draw(forecast, level, map_height)}</g>
-    {key(has_leaders)}
+    {key(numbers, has_leaders: not symbols.moved.is_empty())}
     {house_list(forecast.outlooks, level)}
     </svg>
 
@@ -143,8 +146,10 @@ fn refuges_to_mark(grid: Grid, cells: [Int]) -> List<Point> {
   places
 }
 
-// The houses and refuges, and whether any of them was moved aside.
-fn village(forecast: Forecast, level: Height) -> (Html, Bool) {
+// The houses and refuges, and the new spots of any that were moved aside.
+data Symbols { drawing: Html, moved: List<crowding.Spot> }
+
+fn village(forecast: Forecast, level: Height) -> Symbols {
   grid = forecast.plain.grid
   var places = List<crowding.Spot>(), symbols = List<Html>()
   for index, outlook in forecast.outlooks {
@@ -160,15 +165,20 @@ fn village(forecast: Forecast, level: Height) -> (Html, Bool) {
 
   // A symbol that there's no room for goes on its own place, under the others.
   var leaders = List<Html>(), under = List<Html>(), over = List<Html>()
+  var moved = List<crowding.Spot>()
   corner = crowding.Spot { x: 10 * map_width, y: 10 * map_height }
   for at, found in crowding.spread(places, corner) {
     spot = found else places[at]
-    if spot != places[at] { leaders.push(leader(spot, places[at])) }
+    if spot != places[at] {
+      leaders.push(leader(spot, places[at]))
+      moved.push(spot)
+    }
+
     edit layer = if found is none { under } else { over }
     layer.push("<g transform='translate({coordinates(spot)})'>{symbols[at]}</g>\n")
   }
 
-  ("{leaders}{under}{over}", not leaders.is_empty())
+  Symbols { drawing: "{leaders}{under}{over}", moved }
 }
 
 // The line from a symbol that was moved aside to its place.
@@ -287,7 +297,7 @@ fn paint(grid: Grid, cells: [Shade], color_of: fn(Shade) -> Text?) -> List<Html>
   paths
 }
 
-fn key(has_leaders: Bool) -> List<Html> {
+fn key(numbers: Rulers, has_leaders: Bool) -> List<Html> {
   var rows = Band.all.map(band => (swatch(band.color), "{band.label}"))
   rows.push((swatch(shades.sheltered_color), "Dry, though lower than the river"))
   rows.push((land_swatch(), "Dry land, from low to high"))
@@ -303,9 +313,11 @@ fn key(has_leaders: Bool) -> List<Html> {
     rows.push((line, "From a crowded symbol to its place"))
   }
 
+  // Long numbers on the rows push the key to the right.
+  left = max(key_left, map_left + numbers.reach() + 3)
   List.filled_by(
     rows.size,
-    at => labeled(key_left + 14, map_top + 8 + at * row_height, rows[at].0, rows[at].1),
+    at => labeled(left + 14, map_top + 8 + at * row_height, rows[at].0, rows[at].1),
   )
 }
 

@@ -44,6 +44,20 @@ done
 # The gauge's numbers grow with the level.
 for level in 99999 -999999 1000000000 -1000000000; do add_map 'Heron Bend' Ada "$level"; done
 
+# The numbers on columns and rows, with houses along both of their edges.
+for size in 60,40 1500,1000 1,100000 100000,1 3,140; do
+  awk -v width="${size%,*}" -v height="${size#*,}" 'BEGIN {
+    print "river 1,1"
+    for (n = 1; n <= 5; n++) {
+      print "house " width "," int((height * n + 4) / 5), 5, "East", n
+      print "house " int((width * n + 4) / 5) "," height, 5, "South", n
+    }
+    for (cell = 1; cell <= width * height; cell++) printf (cell % width ? "0 " : "0\n")
+  }' > survey.txt
+  "$PROGRAM" maps survey.txt 3 --out maps
+  cat maps/depth-3.svg >> page.html
+done
+
 # Sixty marks that are a centimeter apart, on a short gauge and on the longest.
 for height in 290 1000000000; do
   printf 'river 1,1\npath 2,1\n-%s %s\n' "$height" "$height" > survey.txt
@@ -56,8 +70,8 @@ cat >> page.html <<'END'
 <script>
 const faults = [];
 for (const font of ["Liberation Sans", "DejaVu Sans"]) {
+  for (const map of document.querySelectorAll("svg")) map.style.fontFamily = font;
   for (const map of document.querySelectorAll("svg")) {
-    map.style.fontFamily = font;
     const page = map.getBoundingClientRect(), earlier = [];
     for (const text of map.querySelectorAll("text")) {
       const box = text.getBoundingClientRect(), words = `${font}: ${text.textContent}`;
