@@ -10,12 +10,15 @@ house loses its path and when its floor gets wet. Only ground that the river can
     tmp/main houses examples/heron-bend.txt
     tmp/main levels examples/heron-bend.txt
     tmp/main maps examples/heron-bend.txt 100 180 250 325 --out tmp/maps
+    tmp/main gauge examples/heron-bend.txt --out tmp/maps
 
 `houses` prints the list. `levels` prints the lowest level that wets each cell, laid out like the
 ground heights. `maps` saves a picture for each level, such as tmp/maps/depth-180.svg, which any
-browser opens. The exit code is 1 for a mistake in the survey, 2 for a wrong command or a file that
-can't be read, and 3 if the output can't be written.
+browser opens. `gauge` says what happens at each mark, and with `--out` it also saves a poster of
+that, as gauge.svg. The exit code is 1 for a mistake in the survey, 2 for a wrong command or a file
+that can't be read, and 3 if the output can't be written.
 
+To find a place such as 46,11 on a map, read its column along the bottom and its row on the right.
 A house or refuge that would hide another on a map is moved aside, with a thin line to its place.
 
 ## The survey
@@ -75,6 +78,28 @@ A footpath never crosses a corner, so it may be listed as lost early, which is t
 along a diagonal ridge that's one cell wide also needs the cells beside it, and is lost as soon as
 those are wet. Draw such a ridge as an embankment, and the path stays on its crest.
 
+## Reading the gauge
+`gauge` first names each house that never has a path. Then it prints a mark for each level at which
+something happens, lowest first, with the totals from that level's map. One of the small plain's is:
+
+    301 cm: wet cells 27, houses with no dry path 2, wet floors 2
+      Sudden flood: 16 cells, up to 261 cm deep, entering at 5,1 4,2 3,3 and 1 more
+      Water beneath: Rice barn
+      Path lost: Rice barn, cut at 7,2
+      Floor wet: Rice barn
+
+A mark's events come in this order. Houses go in the survey's order, and places in reading order.
+
+1. **Sudden flood:** a stretch of cells, joined by their edges, that all first get wet at this level,
+   and that's at once more than 50 cm deep somewhere. Water enters at those of its cells that are on
+   the river's course, or share an edge with a cell that was already wet.
+2. **Refuge lost:** the refuges, named or guessed, whose footpaths go under.
+3. **Water beneath** a house.
+4. **Path lost.** If the footpath in the house's own cell is under water, it's cut there alone.
+   Otherwise it's cut at the cells beside those that the family can still walk to, if a centimeter
+   lower they had a dry way of their own to a refuge. So a flooded dead end is never blamed.
+5. **Floor wet.**
+
 ## What's proved
 These hold for every survey that's accepted, and every river level.
 
@@ -129,4 +154,11 @@ time.
   dotted, and what the gauge reads. In a crowd, they check that each symbol is in view and has a line
   to its place if it was moved. If Chromium is installed, a script has it measure the words in two
   fonts, to see that none leaves the page or runs into another.
-- **The command:** its files, messages and exit codes. A script runs each command on a million cells.
+  Other tests check that each column's and row's number is in its place, clear of the houses.
+- **The gauge's marks.** All that `gauge` prints for generated villages is compared with a slow
+  model. That includes the sudden floods, the refuges that are lost, the order of events, and which
+  cells are blamed for a cut. That every way a house had passes through one of those is only tested.
+- **Drawing the poster.** Tests read it back, and check that it has every line that's printed, that
+  each mark's line leads to its true height, and that no two cross. Chromium measures its words too.
+- **The command:** its files, messages and exit codes. A script runs each command on a million cells,
+  and another runs `gauge` on three million, with 500 houses along a lane.
