@@ -130,6 +130,11 @@ These hold for every survey that's accepted, and every river level.
 - There's a river, every place is on the map, no floor is under the ground or an embankment in its
   cell, and every named refuge is on a footpath.
 
+**The gauge's marks**
+- Every level that's found for a house's water, path or floor has exactly one event, at that mark.
+- Marks go lowest first, no level has two, and none is empty.
+- A mark's totals are the true counts of wet cells, houses with no dry path and wet floors.
+
 **What's chosen for the map**
 - A wet cell gets the band for its depth. A dry cell is "Dry, though lower than the river" exactly
   when that's so, and is otherwise land. Higher land never gets a lower tint.
