@@ -134,6 +134,9 @@ These hold for every survey that's accepted, and every river level.
 - Every level that's found for a house's water, path or floor has exactly one event, at that mark.
 - Marks go lowest first, no level has two, and none is empty.
 - A mark's totals are the true counts of wet cells, houses with no dry path and wet floors.
+- Every place where a path is cut goes under at that very mark.
+- Every way that the house had a centimeter lower passes through one of those places. This rests on
+  one fact about a library's answer, which is checked on every run.
 
 **What's chosen for the map**
 - A wet cell gets the band for its depth. A dry cell is "Dry, though lower than the river" exactly
@@ -161,8 +164,8 @@ time.
   fonts, to see that none leaves the page or runs into another.
   Other tests check that each column's and row's number is in its place, clear of the houses.
 - **The gauge's marks.** All that `gauge` prints for generated villages is compared with a slow
-  model. That includes the sudden floods, the refuges that are lost, the order of events, and which
-  cells are blamed for a cut. That every way a house had passes through one of those is only tested.
+  model. That includes the sudden floods, the refuges that are lost, the order of events and
+  places, and that a flooded dead end is never blamed for a cut.
 - **Drawing the poster.** Tests read it back, and check that it has every line that's printed, that
   each mark's line leads to its true height, and that no two cross. Chromium measures its words too.
 - **The command:** its files, messages and exit codes. A script runs each command on a million cells,

@@ -60,21 +60,51 @@ pub fn Grid.neighbors(self, cell: Size) -> [Int?; 4] {
   ]
 }
 
-// For each cell, the first cell of its stretch in reading order. Two cells that share an edge are
-// in the same stretch if `are_joined` says so.
-pub fn Grid.stretches(self, are_joined: fn(Size, Size) -> Bool) -> List<Size> {
-  claim result.size == @width * @height
+// Whether each cell's `first` has the same level as it, and neighbors with one level share theirs.
+pub spec fn are_stretches(grid: Grid, levels: [Int?], firsts: [Size]) -> Bool {
+  firsts.size == levels.size
+    and (every cell, first in firsts { first < levels.size and levels[first] == levels[cell] })
+    and every cell, level in levels {
+      every next in 0..levels.size {
+        if level is not none and levels[next] == level and share_edge(grid, cell, next) {
+          firsts[next] == firsts[cell]
+        }
+      }
+    }
+}
+
+// For each cell, the first cell of its stretch in reading order. Cells that share an edge and have
+// the same level are in one stretch, and a cell with no level is by itself.
+pub fn Grid.stretches(self, levels: [Int?]) -> List<Size> {
+  require levels.size == @cell_count()
+  claim are_stretches(self, levels, result)
 
   var sets = graph.UnionFind()
-  for cell in 0..@cell_count() {
-    for neighbor in @neighbors(cell) {
-      if neighbor is some(next) and next < cell and are_joined(cell, next) {
-        _ = sets.union(cell, next)
+  for cell, level in levels {
+    invariant keeps_levels_apart(sets, levels)
+    invariant every done in 0..cell {
+      every next in 0..levels.size {
+        if levels[done] is not none
+            and levels[next] == levels[done]
+            and share_edge(self, done, next) {
+          sets.smallest_in_set(next) == sets.smallest_in_set(done)
+        }
       }
+    }
+
+    if level is none { continue }
+    for neighbor in @neighbors(cell) {
+      if neighbor is some(next) and levels[next] == level { _ = sets.union(cell, next) }
     }
   }
 
-  sets.labels(@cell_count())
+  sets.labels(levels.size)
+}
+
+spec fn keeps_levels_apart(sets: graph.UnionFind, levels: [Int?]) -> Bool {
+  every cell, level in levels {
+    0 <= sets.smallest_in_set(cell) < levels.size and levels[sets.smallest_in_set(cell)] == level
+  }
 }
 
 // How far along a straight line a spot is.

@@ -1,6 +1,7 @@
 // What happens at each mark on the gauge.
 import ./cuts { Cut }
 import ./flood { Flood, river_reaches }
+import ./grid { number_of }
 import ./houses { Forecast, Outlook }
 import ./surges { Surge }
 import ./walking { is_below }
@@ -51,11 +52,28 @@ pub spec fn tells_of(event: Event, house: Int, column: Column) -> Bool {
   }
 }
 
+// Whether a path that the event says is lost has a cut that's true of that house at this level.
+pub spec fn has_true_cut(event: Event, forecast: Forecast, level: Int) -> Bool {
+  if event is :path_lost(house, cut) {
+    0 <= house < forecast.outlooks.size
+      and cuts.is_true_cut(
+        forecast,
+        number_of(forecast.flood.grid, forecast.outlooks[house].house.place),
+        cut,
+        level,
+      )
+  }
+}
+
 // A mark for each level that has an event, lowest first.
 pub fn find(forecast: Forecast) -> List<Mark> {
   claim every at in 1..result.size { result[at - 1].level < result[at].level }
   claim every mark in result {
     mark.events.size > 0 and are_true(mark.totals, forecast, mark.level)
+  }
+
+  claim every mark in result {
+    every event in mark.events { has_true_cut(event, forecast, mark.level) }
   }
 
   // Each level that's listed for a house has a mark. That tells of it once, and no other does.
@@ -101,6 +119,12 @@ spec fn times_told(entries: [Entry], level: Int, house: Int, column: Column) -> 
 fn by_level(entries: [Entry]) -> List<Group> {
   claim every at in 1..result.size { result[at - 1].level < result[at].level }
   claim every group in result { group.events.size > 0 }
+  claim every group in result {
+    every event in group.events {
+      any entry in entries { entry.level == group.level and identical(entry.event, event) }
+    }
+  }
+
   claim every entry in entries {
     any group in result { group.level == entry.level }
   }
@@ -134,6 +158,7 @@ spec fn tell_each_once(entries: [Entry], outlooks: [Outlook]) -> Bool {
 // These are in the order that a mark gives them.
 fn all_entries(forecast: Forecast) -> List<Entry> {
   claim tell_each_once(result, forecast.outlooks)
+  claim every entry in result { has_true_cut(entry.event, forecast, entry.level) }
 
   surge_entries(forecast)
     + refuge_entries(forecast)
@@ -158,11 +183,23 @@ fn refuge_entries(forecast: Forecast) -> List<Entry> {
     .map((level, cells) => Entry { level, event: :refuge_lost(cells) })
 }
 
+spec fn have_own_cuts(entries: [Entry], places: [Cut]) -> Bool {
+  every entry in entries {
+    if entry.event is :path_lost(house, cut) {
+      0 <= house < places.size and identical(cut, places[house])
+    }
+  }
+}
+
 fn house_entries(outlooks: [Outlook], places: [Cut]) -> List<Entry> {
   claim tell_each_once(result, outlooks)
+  claim have_own_cuts(result, places)
 
   var water = List<Entry>(), paths = List<Entry>(), floors = List<Entry>()
   for house, outlook in outlooks {
+    invariant have_own_cuts(water, places)
+      and have_own_cuts(paths, places)
+      and have_own_cuts(floors, places)
     invariant every other, known in outlooks {
       every column: Column {
         every level: Int {

@@ -9,7 +9,8 @@ pub data Surge { level: Int, cell_count: Int = 0, depth: Int, inlets: List<Int> 
 
 // The sudden floods at every level, in the order of their first cells.
 pub fn find(flood: Flood) -> List<Surge> {
-  firsts = flood.grid.stretches((a, b) => flood.wet_from(a) == flood.wet_from(b))
+  firsts =
+    flood.grid.stretches(List.filled_by(flood.surface.size, cell => some(flood.wet_from(cell))))
   var depths = List.filled(firsts.size, 0)
   for cell, first in firsts {
     depths[first] = max(depths[first], flood.wet_from(cell) - flood.surface[cell])

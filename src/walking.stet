@@ -8,7 +8,7 @@ import ./search
 part proofs/walking
 
 // Whether this footpath crosses the cell, and is out of the water there.
-spec fn keeps_feet_dry(flood: Flood, footpath: Footpath, cell: Int, level: Int) -> Bool {
+pub spec fn keeps_feet_dry(flood: Flood, footpath: Footpath, cell: Int, level: Int) -> Bool {
   footpath.line.cells.has(cell)
     and (not river_reaches(flood.grid, flood.surface, flood.river, cell, level)
       or (footpath.deck is some(deck) and level <= deck))
