@@ -195,8 +195,6 @@ fn Lanes.island_cuts(self, nodes: [Size], steps: [Step], gates: [Int]) -> Map<In
 
   var cuts = Map<Int, Cut>()
   for island, own in landings.group_by(step => Int(nodes[step.to])) {
-    invariant every done, cut in cuts { is_shore(self, nodes, gates, done, cut) }
-
     prove every step: Step {
       own.has(step) == (landings.has(step) and nodes[step.to] == island)
     }

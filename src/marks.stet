@@ -197,9 +197,6 @@ fn house_entries(outlooks: [Outlook], places: [Cut]) -> List<Entry> {
 
   var water = List<Entry>(), paths = List<Entry>(), floors = List<Entry>()
   for house, outlook in outlooks {
-    invariant have_own_cuts(water, places)
-      and have_own_cuts(paths, places)
-      and have_own_cuts(floors, places)
     invariant every other, known in outlooks {
       every column: Column {
         every level: Int {

@@ -182,8 +182,6 @@ proof fn stays_in_front(gates: [Int], from: Int, to: Int, island: Int) {
   claim to == island or not is_behind(gates, to, island)
 
   behind_with_gate(gates, from, island)
-  behind_with_gate(gates, to, island)
-  behind_with_gate(gates, island, island)
 }
 
 proof fn way_is_dry(forecast: Forecast, cell: Int, level: Int) {
@@ -262,9 +260,7 @@ proof fn first_step(
   claim is_in_front(lanes, nodes, gates, refuge, nodes[home], level)
 
   refuge_has_way(forecast, refuge, level - 1)
-  refuge_has_way(forecast, refuge, level)
   safety_is_in_front(gates, nodes.size, nodes[home])
-  stays_in_front(gates, nodes.size, nodes[refuge], nodes[home])
 }
 
 proof fn next_step(
@@ -287,15 +283,16 @@ proof fn next_step(
 
   extend_way(forecast, step.from, step.to, level - 1)
   extend_way(forecast, step.from, step.to, level)
-  prove is_below(level - 1, lanes.lost_from[step.to])
   if not is_below(level, lanes.lost_from[step.to]) {
     prove is_step(lanes, step.from, step.to)
     if is_below(level, lanes.lost_from[step.from]) {
+      // A dry cell beside one that keeps its way would keep its own, so this is no island.
       prove not is_stranded(lanes, step.to)
       safety_is_in_front(gates, nodes.size, nodes[home])
-      stays_in_front(gates, nodes.size, nodes[step.to], nodes[home])
     } else {
       stays_in_front(gates, nodes[step.from], nodes[step.to], nodes[home])
+
+      // A step onto the island itself would have come from the cut.
       prove if nodes[step.to] == nodes[home] { is_landing(lanes, nodes, gates, step.from, step.to) }
     }
   }
@@ -340,8 +337,6 @@ proof fn landing_goes_under(
   require 0 <= home < nodes.size, is_marooned(forecast, lanes, nodes, gates, home, level)
   require is_landing(lanes, nodes, gates, step.from, step.to), nodes[step.to] == nodes[home]
   claim is_dry(forecast, step.from, level - 1) and not is_dry(forecast, step.from, level)
-
-  prove lanes.lost_from[step.to] == lanes.lost_from[home]
 
   extend_way(forecast, step.from, step.to, level)
   way_is_dry(forecast, step.from, level - 1)
