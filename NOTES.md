@@ -1,7 +1,12 @@
 # Notes
 
 ## Open questions
-None.
+- Is a refuge lost when the river is above its floor, but an embankment or a ridge still keeps the
+  water away? The ticket says "one centimeter above its floor", but rules 2, 5 and 11 say that a dry
+  place isn't lost. For now it holds until the water reaches it, as a house's floor does.
+- May a refuge's floor be under the ground, or under an embankment in its cell? The ticket doesn't
+  say, and rule 8 says that no floor is. For now that line is refused, even if another line gives the
+  place a higher floor.
 
 ## Rules that must always hold
 1. Ground is flooded when the river can actually reach it, and only then.
@@ -20,6 +25,9 @@ None.
     `gauge`, at that same mark.
 11. Every place where a path is cut goes under at that very mark, and every way that the house had a
     centimeter lower passes through one of them.
+12. For a survey that gives no refuge a floor, every list is what the footpaths alone make it.
+13. Stilts hold back no water: every cell gets wet at the same level with a refuge's floor as
+    without it.
 
 ## Other rules
 - Paths lead to a refuge: a house has its path while someone can walk dry, along footpaths, to one.
@@ -36,11 +44,16 @@ None.
 - An embankment never lowers the ground. Where embankments or footpaths overlap, the highest counts.
 - Footpaths join wherever their cells share an edge, whatever their heights.
 - If no refuge is named, all the cells that tie for last in a network are refuges.
-- A refuge, named or not, counts until its own footpath is under water, so a deck keeps it open.
+- A refuge, named or not, counts until its own footpath is under water, and its floor too if it has
+  one. So a deck or stilts keep it open, whichever is higher.
+- For walkers and for cuts, the cell of a refuge on stilts is dry for as long as the refuge counts.
+- If a refuge is given several floors, the highest counts. A line with no floor takes nothing away.
+- A refuge isn't a house, so its floor isn't listed or counted among the wet floors.
+- The maps draw nothing for a refuge's stilts, and their gauge needn't reach its floor.
 - A survey is refused if two houses have the same name (ignoring case), a refuge isn't on a footpath,
   or a place is off the map.
 - The message for a floor under several embankments gives the highest crest. If the floor is under
-  the ground too, that's reported first.
+  the ground too, that's reported first. A house under a crest is reported before a refuge.
 - A line of a survey ends at any of Unicode's line breaks: LF, CR LF, CR, a vertical tab, a form
   feed, U+0085, U+2028 or U+2029.
 - A row is refused if it has an empty cell before a comma, or before a tab if no spaces separate its
@@ -66,7 +79,9 @@ None.
   marks, it runs from 0 to 100 cm.
 - The poster never cuts or shrinks a name or a title: the page widens. Houses with no path are named
   under the gauge.
+- On the poster, a lost refuge is dark red and crossed out. Nothing there has a safe refuge's green.
 - A map's columns are numbered along its bottom edge and its rows along its right, at the multiples
   of 1, 2 or 5 times a power of ten. A side that's shorter than one step has just the number 1.
 - Those numbers stand beyond any symbol that was moved off the plain, on longer ticks.
+- There's a clear gap between the columns' numbers and the list of houses.
 - The key moves a little to the right if the rows' numbers need the room.
