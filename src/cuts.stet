@@ -8,8 +8,7 @@ import graph { Graph }
 import ./flood { Flood }
 import ./grid { Grid, Route, are_stretches, leads_to, number_of, share_edge }
 import ./houses { Forecast }
-import ./plain { Footpath }
-import ./walking { can_walk, is_below, keeps_feet_dry }
+import ./walking { can_walk, is_below, is_dry_underfoot }
 
 part proofs/cuts
 
@@ -17,11 +16,11 @@ part proofs/cuts
 pub type Cut = Frozen<List<Int>>
 
 pub spec fn is_dry(forecast: Forecast, cell: Int, level: Int) -> Bool {
-  any footpath in forecast.plain.footpaths { keeps_feet_dry(forecast.flood, footpath, cell, level) }
+  is_dry_underfoot(forecast.flood, forecast.plain, cell, level)
 }
 
 pub spec fn has_way(forecast: Forecast, cell: Int, level: Int) -> Bool {
-  can_walk(forecast.flood, forecast.plain.footpaths, forecast.refuges, cell, level)
+  can_walk(forecast.flood, forecast.plain, forecast.refuges, cell, level)
 }
 
 pub spec fn is_lost_at(forecast: Forecast, home: Int, level: Int) -> Bool {
@@ -94,11 +93,11 @@ data Lanes { grid: Grid, wet_from: List<Int?>, lost_from: List<Int?> }
 fn Lanes.of(forecast: Forecast) -> Lanes {
   claim are_lanes_of(forecast, result)
 
-  (flood, footpaths) = (forecast.flood, forecast.plain.footpaths)
+  (flood, plain) = (forecast.flood, forecast.plain)
   Lanes {
     grid: flood.grid,
-    wet_from: walking.wet_underfoot_from(flood, footpaths),
-    lost_from: walking.cut_off_from(flood, footpaths, forecast.refuges),
+    wet_from: walking.wet_underfoot_from(flood, plain),
+    lost_from: walking.cut_off_from(flood, plain, forecast.refuges),
   }
 }
 

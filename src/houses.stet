@@ -23,7 +23,7 @@ pub spec fn is_true_at(
   is_reached = river_reaches(flood.grid, flood.surface, flood.river, cell, level)
   (level >= outlook.water_beneath) == is_reached
     and (level >= outlook.floor_wet) == (is_reached and level > outlook.house.floor)
-    and is_below(level, outlook.path_lost) == can_walk(flood, plain.footpaths, refuges, cell, level)
+    and is_below(level, outlook.path_lost) == can_walk(flood, plain, refuges, cell, level)
 }
 
 // One outlook for each house, in the survey's order.
@@ -36,7 +36,7 @@ fn outlooks(plain: Plain, flood: Flood, refuges: [Int]) -> List<Outlook> {
   // No floor gets wet over dry ground.
   claim every outlook in result { outlook.floor_wet >= outlook.water_beneath }
 
-  cut_offs = walking.cut_off_from(flood, plain.footpaths, refuges)
+  cut_offs = walking.cut_off_from(flood, plain, refuges)
   plain.houses.map(house => {
     cell = flood.grid.cell_at(house.place)
     Outlook {

@@ -469,3 +469,165 @@ test "gauge never saves over the survey, and needs a folder that it can write" w
     expect read_file("gauge.svg") == village
   })
 }
+
+test "only the way to the steps of a refuge on stilts has to be dry" with scenarios {
+  text = """
+    river 1,1
+    path 2,1 5,1
+    refuge 2,1 400
+    house 2,1 400 Caretaker
+    house 4,1 300 Weaver
+    house 5,1 520 Potter
+    0 50 150 200 220
+    """
+  with_tool(() => {
+    expect houses_of(text)
+      == ["1 Caretaker 400 51 401 401", "2 Weaver 300 201 151 301", "3 Potter 520 221 151 521"]
+  })
+}
+
+test "a refuge on stilts is lost a centimeter above its floor" with scenarios {
+  text = """
+    river 1,1
+    path 2,1 4,1
+    boardwalk 450 3,1 4,1
+    refuge 2,1 400
+    house 4,1 500 Weaver
+    0 50 150 200
+    """
+  with_tool(() => {
+    expect_marks(text, [
+      "201 cm: wet cells 4, houses with no dry path 0, wet floors 0",
+      "  Water beneath: Weaver",
+      "401 cm: wet cells 4, houses with no dry path 1, wet floors 0",
+      "  Refuge lost: 2,1",
+      "  Path lost: Weaver, cut at 2,1",
+      "501 cm: wet cells 4, houses with no dry path 1, wet floors 1",
+      "  Floor wet: Weaver",
+    ])
+  })
+}
+
+test "a refuge on stilts outlasts one on higher ground" with scenarios {
+  text = """
+    river 1,2 5,2
+    path 1,1 5,1
+    refuge 1,1 260
+    refuge 5,1
+    house 2,1 350 Midwife
+    house 4,1 350 Eel fisher
+    40 300 100 240 180
+    0 0 0 0 0
+    """
+  with_tool(() => {
+    expect_marks(text, [
+      "181 cm: wet cells 8, houses with no dry path 1, wet floors 0",
+      "  Refuge lost: 5,1",
+      "  Path lost: Eel fisher, cut at 5,1",
+      "241 cm: wet cells 9, houses with no dry path 1, wet floors 0",
+      "  Water beneath: Eel fisher",
+      "261 cm: wet cells 9, houses with no dry path 2, wet floors 0",
+      "  Refuge lost: 1,1",
+      "  Path lost: Midwife, cut at 1,1",
+      "301 cm: wet cells 10, houses with no dry path 2, wet floors 0",
+      "  Water beneath: Midwife",
+      "351 cm: wet cells 10, houses with no dry path 2, wet floors 2",
+      "  Floor wet: Midwife",
+      "  Floor wet: Eel fisher",
+    ])
+  })
+}
+
+test "the highest of a refuge's floors counts" with scenarios {
+  text = """
+    river 1,1
+    path 2,1 3,1
+    refuge 2,1 120
+    refuge 2,1 250
+    refuge 2,1 180
+    refuge 2,1
+    house 3,1 320 Potter
+    0 50 300
+    """
+  with_tool(() => {
+    expect_marks(text, [
+      "251 cm: wet cells 2, houses with no dry path 1, wet floors 0",
+      "  Refuge lost: 2,1",
+      "  Path lost: Potter, cut at 2,1",
+      "301 cm: wet cells 3, houses with no dry path 1, wet floors 0",
+      "  Water beneath: Potter",
+      "321 cm: wet cells 3, houses with no dry path 1, wet floors 1",
+      "  Floor wet: Potter",
+    ])
+  })
+}
+
+test "a refuge is kept open by the higher of its floor and a deck" with scenarios {
+  text = """
+    river 1,2 3,2
+    boardwalk 200 1,1
+    boardwalk 100 3,1
+    refuge 1,1 150
+    refuge 3,1 200
+    house 1,1 150 West
+    house 3,1 200 East
+    10 20 30
+    0 0 0
+    """
+  with_tool(() => {
+    expect_marks(text, [
+      "11 cm: wet cells 4, houses with no dry path 0, wet floors 0",
+      "  Water beneath: West",
+      "31 cm: wet cells 6, houses with no dry path 0, wet floors 0",
+      "  Water beneath: East",
+      "151 cm: wet cells 6, houses with no dry path 0, wet floors 1",
+      "  Floor wet: West",
+      "201 cm: wet cells 6, houses with no dry path 2, wet floors 2",
+      "  Refuge lost: 1,1 3,1",
+      "  Path lost: West, cut at 1,1",
+      "  Path lost: East, cut at 3,1",
+      "  Floor wet: East",
+    ])
+  })
+}
+
+test "a refuge's floor may be below zero, or level with the ground" with scenarios {
+  text = """
+    refuge 2,1 -10
+    refuge 4,1 70
+    river 1,1
+    path 2,1
+    path 4,1
+    house 3,1 90 Heron watcher
+    -80 -40 20 70
+    """
+  with_tool(() => {
+    expect_marks(text, [
+      "No path: Heron watcher",
+      "-9 cm: wet cells 2, houses with no dry path 1, wet floors 0",
+      "  Refuge lost: 2,1",
+      "21 cm: wet cells 3, houses with no dry path 1, wet floors 0",
+      "  Water beneath: Heron watcher",
+      "71 cm: wet cells 4, houses with no dry path 1, wet floors 0",
+      "  Refuge lost: 4,1",
+      "91 cm: wet cells 4, houses with no dry path 1, wet floors 1",
+      "  Floor wet: Heron watcher",
+    ])
+  })
+}
+
+test "a mistake in a refuge on stilts is reported with its line" with scenarios {
+  with_tool(() => {
+    write_file("s.txt", "river 1,1\npath 2,1 3,1\nrefuge 2,1 400.5\n0 50 150\n")
+    expect run_command("houses s.txt") == CommandResult {
+      exit_code: 1,
+      stderr: "floodwater: s.txt:3: `400.5` isn't a height in whole centimeters\n",
+    }
+
+    write_file("s.txt", "river 1,1\npath 2,1\nhouse 2,1 300 Weaver\nrefuge 3,1 400\n0 50 150\n")
+    expect run_command("houses s.txt") == CommandResult {
+      exit_code: 1,
+      stderr: "floodwater: s.txt:4: no path or boardwalk goes through 3,1, so nobody could get there\n",
+    }
+  })
+}

@@ -175,7 +175,7 @@ fn surge_entries(forecast: Forecast) -> List<Entry> {
 fn refuge_entries(forecast: Forecast) -> List<Entry> {
   claim every entry in result { entry.event is :refuge_lost(_) }
 
-  wet_from = walking.wet_underfoot_from(forecast.flood, forecast.plain.footpaths)
+  wet_from = walking.wet_underfoot_from(forecast.flood, forecast.plain)
   Set.of(forecast.refuges)
     .keys()
     .sorted()

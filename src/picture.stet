@@ -202,7 +202,7 @@ pub proof fn marks_are_true(forecast: Forecast, outlook: Outlook, level: Height)
   spec cell = number_of(flood.grid, outlook.house.place)
   spec is_wet = level > outlook.house.floor
     and river_reaches(flood.grid, flood.surface, flood.river, cell, level)
-  spec has_way = can_walk(flood, forecast.plain.footpaths, forecast.refuges, cell, level)
+  spec has_way = can_walk(flood, forecast.plain, forecast.refuges, cell, level)
 
   require is_true_at(outlook, forecast.plain, flood, forecast.refuges, level)
 

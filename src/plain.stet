@@ -28,6 +28,9 @@ pub data Footpath { deck: Height?, line: Line }
 
 pub data House { name: Text, place: Point, floor: Height }
 
+// A refuge with a floor stands on stilts. Water passes under it.
+pub data Refuge { place: Point, floor: Height? = none }
+
 pub data Plain {
   title: Text = "River plain",
   grid: Grid,
@@ -35,7 +38,7 @@ pub data Plain {
   rivers: List<Line>,
   banks: List<Bank> = [],
   footpaths: List<Footpath> = [],
-  refuges: List<Point> = [],
+  refuges: List<Refuge> = [],
   houses: List<House> = [],
 }
 
@@ -55,8 +58,8 @@ pub spec fn Plain.is_well_placed(self) -> Bool {
       and ground <= house.floor
   })
     and every refuge in @refuges {
-      @grid.has(refuge)
-        and any footpath in @footpaths { footpath.line.cells.has(number_of(@grid, refuge)) }
+      @grid.has(refuge.place)
+        and any footpath in @footpaths { footpath.line.cells.has(number_of(@grid, refuge.place)) }
     }
 }
 

@@ -1,7 +1,7 @@
 // Reads the teacher's survey, whose format README.md describes.
 import unicode
 import ./grid { Grid, Point }
-import ./plain { Bank, Footpath, Height, House, Line, Plain }
+import ./plain { Bank, Footpath, Height, House, Line, Plain, Refuge }
 
 // `line` counts from 1, and is none if the mistake is that something is missing.
 pub data Mistake { line: Int?, message: Text }
@@ -116,9 +116,13 @@ fn Entry.add_to(self, edit plain: Plain, edit house_names: Set<Text>) {
     ["path", ..] => plain.footpaths.push(Footpath { deck: none, line: @course(grid, words[1..]) })
     ["boardwalk", deck, ..] =>
       plain.footpaths.push(Footpath { deck: @height(deck), line: @course(grid, words[2..]) })
-    ["refuge", place] => {
-      refuge = @point(grid, place)
-      if not plain.footpaths.any(footpath => footpath.line.cells.has(grid.cell_at(refuge))) {
+    ["refuge", place] | ["refuge", place, _] => {
+      refuge = Refuge {
+        place: @point(grid, place),
+        floor: words.get(2).map(floor => @height(floor)),
+      }
+
+      if not plain.footpaths.any(footpath => footpath.line.cells.has(grid.cell_at(refuge.place))) {
         fail @mistake("no path or boardwalk goes through {place}, so nobody could get there")
       }
 
@@ -147,7 +151,7 @@ fn help_for(keyword: Str) -> Text {
     "title" => "write the title as `title NAME`"
     "bank" => "write an embankment as `bank CREST COLUMN,ROW ...`"
     "boardwalk" => "write a boardwalk as `boardwalk DECK COLUMN,ROW ...`"
-    "refuge" => "write a refuge as `refuge COLUMN,ROW`"
+    "refuge" => "write a refuge as `refuge COLUMN,ROW`, or on stilts as `refuge COLUMN,ROW FLOOR`"
     "house" => "write a house as `house COLUMN,ROW FLOOR NAME`"
     else =>
       "`{keyword}` isn't a height, or one of title, river, bank, path, boardwalk, refuge and house"

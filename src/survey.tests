@@ -54,7 +54,7 @@ test "reads footpaths, refuges and houses" {
   plain = parse(small + "path 1,1 3,1\nboardwalk 80 3,2\nrefuge 3,1\nhouse 2,1 2 Old  Mill #3")
   expect plain.footpaths.map(path => (path.deck, Set.of(path.line.cells)))
     == [(none, Set.of([0, 1, 2])), (80, Set.of([5]))]
-  expect plain.refuges == [Point { x: 2, y: 0 }]
+  expect plain.refuges == [Refuge { place: Point { x: 2, y: 0 } }]
   expect plain.houses == [House { name: "Old Mill #3", place: Point { x: 1, y: 0 }, floor: 2 }]
 }
 
@@ -62,6 +62,17 @@ test "a refuge has to be on a footpath, which may be written after it" {
   expect complaint(small + "refuge 2,1\npath 1,1 3,1") == "accepted"
   expect complaint(small + "refuge 2,2\npath 1,1 3,1")
     == "4: no path or boardwalk goes through 2,2, so nobody could get there"
+}
+
+test "a refuge may have a floor, with nothing after it, and still needs a footpath" {
+  expect parse(small + "refuge 2,1 400\npath 2,1").refuges
+    == [Refuge { place: Point { x: 1, y: 0 }, floor: 400 }]
+  expect complaint(small + "refuge 2,1 400 {each("School", "cm", "500")}\npath 2,1")
+    == "4: write a refuge as `refuge COLUMN,ROW`, or on stilts as `refuge COLUMN,ROW FLOOR`"
+  expect complaint(small + "refuge 2,1 1000000001\npath 2,1")
+    == "4: `1000000001` is more than 10,000 km from the gauge's zero"
+  expect complaint(small + "refuge 2,1 400")
+    == "4: no path or boardwalk goes through 2,1, so nobody could get there"
 }
 
 test "a house needs a name of its own, and a floor that isn't under the ground" {
@@ -245,7 +256,7 @@ test "all that's written is read, exactly and in order" (
       :path(course) => {
         lines.append(["refuge {written([course[0]])}", "path {written(course)}"])
         expected.footpaths.push(Footpath { deck: none, line: drawn(grid, course) })
-        expected.refuges.push(Point { x: course[0].0, y: course[0].1 })
+        expected.refuges.push(Refuge { place: Point { x: course[0].0, y: course[0].1 } })
       }
       :boardwalk(deck, course) => {
         lines.push("boardwalk {deck} {written(course)}")
@@ -322,7 +333,13 @@ test "the first floor that's under a crest is refused, and only such a floor is"
 
 test "a height that isn't whole is refused wherever it's written" {
   height = each("7.0", "7.5", "1e2", "7cm", "0x10", "1_000")
-  line = each("{height} 1 2", "bank {height} 1,1", "boardwalk {height} 1,1", "house 1,1 {height} A")
+  line = each(
+    "{height} 1 2",
+    "bank {height} 1,1",
+    "boardwalk {height} 1,1",
+    "house 1,1 {height} A",
+    "refuge 1,1 {height}\npath 1,1",
+  )
   expect complaint(small + line) == "4: `{height}` isn't a height in whole centimeters"
 }
 

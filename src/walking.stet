@@ -2,7 +2,7 @@
 import graph
 import ./flood { Flood, river_reaches }
 import ./grid { Grid, Route, leads_to, number_of, share_edge }
-import ./plain { Footpath, Plain, lowest_height }
+import ./plain { Footpath, Plain, Refuge, lowest_height }
 import ./search
 
 part proofs/walking
@@ -14,41 +14,49 @@ pub spec fn keeps_feet_dry(flood: Flood, footpath: Footpath, cell: Int, level: I
       or (footpath.deck is some(deck) and level <= deck))
 }
 
+// Whether this refuge stands on stilts in the cell, and its floor is out of the water.
+pub spec fn has_dry_floor(flood: Flood, refuge: Refuge, cell: Int, level: Int) -> Bool {
+  number_of(flood.grid, refuge.place) == cell
+    and refuge.floor is some(floor)
+    and (not river_reaches(flood.grid, flood.surface, flood.river, cell, level) or level <= floor)
+}
+
+// People climb a refuge's steps from the next cell, so the footpath under a dry floor may be wet.
+pub spec fn is_dry_underfoot(flood: Flood, plain: Plain, cell: Int, level: Int) -> Bool {
+  (any footpath in plain.footpaths { keeps_feet_dry(flood, footpath, cell, level) })
+    or (is_paved(plain.footpaths, cell)
+      and any refuge in plain.refuges { has_dry_floor(flood, refuge, cell, level) })
+}
+
 // Whether someone can walk between `cell` and a refuge without leaving a footpath or getting wet.
-pub spec fn can_walk(
-  flood: Flood,
-  footpaths: [Footpath],
-  refuges: [Int],
-  cell: Int,
-  level: Int,
-) -> Bool {
+pub spec fn can_walk(flood: Flood, plain: Plain, refuges: [Int], cell: Int, level: Int) -> Bool {
   opaque
   any route: Route {
-    leads_to(flood.grid, route, refuges, cell) and every step in route.cells {
-      any footpath in footpaths { keeps_feet_dry(flood, footpath, step, level) }
-    }
+    leads_to(flood.grid, route, refuges, cell)
+      and every step in route.cells { is_dry_underfoot(flood, plain, step, level) }
   }
 }
 
 pub spec fn is_below(level: Int, mark: Int?) -> Bool { mark is some(known) and level < known }
 
-// For each cell, the lowest level at which all of its footpaths are wet, or none if it has none.
-pub fn wet_underfoot_from(flood: Flood, footpaths: [Footpath]) -> List<Int?> {
+// For each cell, the lowest level at which all of its footpaths are wet, and any refuge's floor
+// too. That's none if it has no footpath.
+pub fn wet_underfoot_from(flood: Flood, plain: Plain) -> List<Int?> {
   claim result.size == flood.surface.size
-  claim every cell, mark in result { (mark is not none) == is_paved(footpaths, cell) }
+  claim every cell, mark in result { (mark is not none) == is_paved(plain.footpaths, cell) }
   claim every mark in result {
     if mark is some(known) { known > lowest_height }
   }
 
   claim every cell, mark in result {
     every level: Int {
-      is_below(level, mark)
-        == any footpath in footpaths { keeps_feet_dry(flood, footpath, cell, level) }
+      is_below(level, mark) == is_dry_underfoot(flood, plain, cell, level)
     }
   }
 
   var marks: List<Int?> = List.filled(flood.surface.size, none)
-  for footpath in footpaths { add_footpath(edit marks, flood, footpath) }
+  for footpath in plain.footpaths { add_footpath(edit marks, flood, footpath) }
+  for refuge in plain.refuges { add_floor(edit marks, flood, refuge) }
 
   marks
 }
@@ -83,25 +91,32 @@ fn add_footpath(edit marks: List<Int?>, flood: Flood, footpath: Footpath) {
   }
 }
 
+fn add_floor(edit marks: List<Int?>, flood: Flood, refuge: Refuge) {
+  floor = refuge.floor else return
+  cell = flood.grid.cell_at(refuge.place)
+  mark = marks[cell] else panic("a refuge is on a footpath")
+  marks[cell] = max(mark, flood.covers_from(cell, floor))
+}
+
 // For each cell, the lowest level at which it has no dry way to a refuge. That's none if no
 // footpath joins it to one.
-pub fn cut_off_from(flood: Flood, footpaths: [Footpath], refuges: [Int]) -> List<Int?> {
+pub fn cut_off_from(flood: Flood, plain: Plain, refuges: [Int]) -> List<Int?> {
   claim result.size == flood.surface.size
   claim every cell, mark in result {
     every level: Int {
-      is_below(level, mark) == can_walk(flood, footpaths, refuges, cell, level)
+      is_below(level, mark) == can_walk(flood, plain, refuges, cell, level)
     }
   }
 
   // A walk is as good as the cell on it that floods first, so a low level is a high cost.
-  costs = negated(wet_underfoot_from(flood, footpaths))
+  costs = negated(wet_underfoot_from(flood, plain))
   marks = negated(search.least_costs(flood.grid, costs, refuges))
   prove every cell, mark in marks {
     every level: Int {
-      is_below(level, mark) == can_walk(flood, footpaths, refuges, cell, level)
+      is_below(level, mark) == can_walk(flood, plain, refuges, cell, level)
     }
   } by {
-    walks_are_routes(flood, footpaths, costs, refuges, cell, level)
+    walks_are_routes(flood, plain, costs, refuges, cell, level)
   }
 
   marks
@@ -109,7 +124,7 @@ pub fn cut_off_from(flood: Flood, footpaths: [Footpath], refuges: [Int]) -> List
 
 proof fn walks_are_routes(
   flood: Flood,
-  footpaths: [Footpath],
+  plain: Plain,
   costs: [Int?],
   refuges: [Int],
   end: Int,
@@ -117,11 +132,10 @@ proof fn walks_are_routes(
 ) {
   require costs.size == flood.grid.width * flood.grid.height
   require every cell, cost in costs {
-    search.at_most(cost, -level - 1)
-      == any footpath in footpaths { keeps_feet_dry(flood, footpath, cell, level) }
+    search.at_most(cost, -level - 1) == is_dry_underfoot(flood, plain, cell, level)
   }
 
-  claim can_walk(flood, footpaths, refuges, end, level)
+  claim can_walk(flood, plain, refuges, end, level)
     == search.is_reachable(flood.grid, costs, refuges, end, -level - 1)
 }
 
@@ -170,7 +184,7 @@ pub spec fn are_the_refuges(plain: Plain, flood: Flood, refuges: [Int]) -> Bool 
   every cell: Int {
     refuges.has(cell)
       == if plain.refuges.size > 0 {
-        any place in plain.refuges { number_of(plain.grid, place) == cell }
+        any refuge in plain.refuges { number_of(plain.grid, refuge.place) == cell }
       } else {
         0 <= cell < flood.surface.size and is_reached_last(flood, plain.footpaths, cell)
       }
@@ -183,13 +197,13 @@ pub fn refuge_cells(plain: Plain, flood: Flood) -> List<Int> {
   // If the survey names no refuge, nobody on a footpath is left without one to walk to.
   claim if plain.refuges.is_empty() {
     every cell in 0..flood.surface.size {
-      if is_paved(plain.footpaths, cell) {
-        can_walk(flood, plain.footpaths, result, cell, lowest_height)
-      }
+      if is_paved(plain.footpaths, cell) { can_walk(flood, plain, result, cell, lowest_height) }
     }
   }
 
-  if not plain.refuges.is_empty() { return plain.refuges.map(place => plain.grid.cell_at(place)) }
+  if not plain.refuges.is_empty() {
+    return plain.refuges.map(refuge => plain.grid.cell_at(refuge.place))
+  }
 
   marks = reached_from(flood, plain.footpaths)
   refuges = peaks(flood.grid, marks)
@@ -200,11 +214,9 @@ pub fn refuge_cells(plain: Plain, flood: Flood) -> List<Int> {
   }
 
   prove every cell in 0..marks.size {
-    if is_paved(plain.footpaths, cell) {
-      can_walk(flood, plain.footpaths, refuges, cell, lowest_height)
-    }
+    if is_paved(plain.footpaths, cell) { can_walk(flood, plain, refuges, cell, lowest_height) }
   } by {
-    walk_from_peak(flood, plain.footpaths, marks, refuges, cell)
+    walk_from_peak(flood, plain, marks, refuges, cell)
   }
 
   refuges

@@ -15,7 +15,7 @@ fn lay(edit plain: Plain, points: [Point], deck: Height? = none) {
 
 fn cut_offs(plain: Plain) -> List<Int?> {
   flood = Flood.of(plain)
-  cut_off_from(flood, plain.footpaths, refuge_cells(plain, flood))
+  cut_off_from(flood, plain, refuge_cells(plain, flood))
 }
 
 test "a dip in the path cuts off the dry ground beyond it, until a boardwalk crosses it" {
@@ -49,14 +49,23 @@ test "without a named refuge, each network leads to its own highest cells" {
   lay(edit plain, [at(4, 1), at(5, 1)])
   expect cut_offs(plain)[6..] == [91, 11, 91, none, 31, 41]
 
-  plain.refuges.push(at(0, 1))
+  plain.refuges.push(Refuge { place: at(0, 1) })
   expect cut_offs(plain)[6..] == [91, 11, 11, none, none, none]
+}
+
+test "a refuge on stilts behind an embankment holds until the water is over both" {
+  (floor, lost) = each((10, 251), (249, 251), (250, 251), (251, 252))
+  var plain = plain_of(4, [0, 0, 10, 400])
+  plain.banks.push(Bank { crest: 250, line: Line.through(plain.grid, [at(1, 0)]) })
+  plain.refuges.push(Refuge { place: at(2, 0), floor })
+  lay(edit plain, [at(2, 0), at(3, 0)])
+  expect cut_offs(plain) == [none, none, lost, lost]
 }
 
 test "a diagonal path can't step over a diagonal river" {
   var plain = plain_of(2, [0, 500, 500, 0])
   plain.rivers = [Line.through(plain.grid, [at(0, 0), at(1, 1)])]
-  plain.refuges.push(at(1, 0))
+  plain.refuges.push(Refuge { place: at(1, 0) })
   lay(edit plain, [at(0, 1), at(1, 0)])
   expect cut_offs(plain)[2] == 1
 }

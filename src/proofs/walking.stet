@@ -211,33 +211,25 @@ proof fn climb_to_peak(grid: Grid, marks: [Int?], cell: Int, from: Int) {
   }
 }
 
-proof fn walk_from_peak(
-  flood: Flood,
-  footpaths: [Footpath],
-  marks: [Int?],
-  refuges: [Int],
-  cell: Int,
-) {
-  require are_marks_of(flood, footpaths, marks), is_marked(marks, cell)
+proof fn walk_from_peak(flood: Flood, plain: Plain, marks: [Int?], refuges: [Int], cell: Int) {
+  require are_marks_of(flood, plain.footpaths, marks), is_marked(marks, cell)
   require every peak in 0..marks.size {
     if is_peak(flood.grid, marks, peak) { refuges.has(peak) }
   }
 
-  claim can_walk(flood, footpaths, refuges, cell, lowest_height)
+  claim can_walk(flood, plain, refuges, cell, lowest_height)
 
   link_to_itself(flood.grid, marks, cell)
   climb_to_peak(flood.grid, marks, cell, cell)
   prove every step in 0..marks.size {
-    if is_marked(marks, step) {
-      any footpath in footpaths { keeps_feet_dry(flood, footpath, step, lowest_height) }
-    }
+    if is_marked(marks, step) { is_dry_underfoot(flood, plain, step, lowest_height) }
   }
 
   prove every peak in refuges {
     every route: Route {
       if is_trail(flood.grid, marks, route, peak, cell) {
         leads_to(flood.grid, route, refuges, cell)
-          and can_walk(flood, footpaths, refuges, cell, lowest_height)
+          and can_walk(flood, plain, refuges, cell, lowest_height)
       }
     }
   }
