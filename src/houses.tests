@@ -3,12 +3,14 @@ import ./report
 import ./survey
 
 type Low = Int where 0 <= it <= 6
-type Way = unpaved | path | refuge | boardwalk(Low)
+type Way = unpaved | path | refuge(stilts: Low?) | boardwalk(Low)
 
 // Each cell of a small village has a house. Its bank and its way are lines of one point.
 data Plot { ground: Low, crest: Low?, way: Way, stilts: Low }
 
-fn Plot.floor(self) -> Int { max(@ground, @crest else 0) + @stilts }
+fn Plot.surface(self) -> Int { max(@ground, @crest else 0) }
+
+fn Plot.floor(self) -> Int { @surface() + @stilts }
 
 const side = 4
 const highest_level = 13
@@ -24,7 +26,10 @@ fn survey_of(plots: [Plot], river: Int) -> Text {
     match plot.way {
       :unpaved => {}
       :path => text.add("path {place(cell)}\n")
-      :refuge => text.add("path {place(cell)}\nrefuge {place(cell)}\n")
+      :refuge(stilts) => {
+        floor = if stilts is some(length) { " {plot.surface() + length}" } else { "" }
+        text.add("path {place(cell)}\nrefuge {place(cell)}{floor}\n")
+      }
       :boardwalk(deck) => text.add("boardwalk {deck} {place(cell)}\n")
     }
   }
@@ -57,10 +62,11 @@ fn first_level(has_happened: fn(Int) -> Bool) -> Int {
   panic("the highest level covers everything")
 }
 
-fn is_walkable(way: Way, is_wet: Bool, level: Int) -> Bool {
-  match way {
+fn is_walkable(plot: Plot, is_wet: Bool, level: Int) -> Bool {
+  match plot.way {
     :unpaved => false
-    :path | :refuge => not is_wet
+    :path | :refuge(none) => not is_wet
+    :refuge(some(stilts)) => not is_wet or level <= plot.surface() + stilts
     :boardwalk(deck) => not is_wet or level <= deck
   }
 }
@@ -73,17 +79,17 @@ fn modeled_row(plots: [Plot], wet: [List<Int>], house: Int) -> Text {
   network = region(house, cell => plots[cell].way != :unpaved)
   reached = List.filled_by(plots.size, cell => first_level(level => wet[level].has(cell)))
 
-  has_named_refuge = plots.any(plot => plot.way == :refuge)
+  has_named_refuge = plots.any(plot => plot.way is :refuge(_))
   refuges = network.filter(cell => {
     if has_named_refuge {
-      plots[cell].way == :refuge
+      plots[cell].way is :refuge(_)
     } else {
       network.all(other => reached[other] <= reached[cell])
     }
   })
 
   lost = first_level(level => {
-    not region(house, cell => is_walkable(plots[cell].way, wet[level].has(cell), level))
+    not region(house, cell => is_walkable(plots[cell], wet[level].has(cell), level))
       .any(cell => refuges.has(cell))
   })
 
@@ -93,7 +99,7 @@ fn modeled_row(plots: [Plot], wet: [List<Int>], house: Int) -> Text {
 
 test "the list matches a slowly rising river" (drawn: [Plot; 16], spot: u8, names_refuges: Bool) {
   plots = drawn.map(plot => {
-    if plot.way == :refuge and not names_refuges { Plot { ..plot, way: :path } } else { plot }
+    if plot.way is :refuge(_) and not names_refuges { Plot { ..plot, way: :path } } else { plot }
   })
 
   river = Int(spot) % plots.size

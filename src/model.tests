@@ -12,7 +12,9 @@ type Step = Int where 0 <= it <= 4
 type Way = unpaved | path | boardwalk(Step) | path_on_bank(Step)
 data Plot { ground: Step, way: Way, stilts: Step? }
 
-pub data Village { plots: [Plot; 25], springs: [u8; 2], named_refuges: List<u8> }
+data Named { spot: u8, stilts: Step? }
+
+pub data Village { plots: [Plot; 25], springs: [u8; 2], named_refuges: List<Named> }
   where named_refuges.size <= 3
 
 fn cell_of(spot: u8) -> Int { Int(spot) % cell_count }
@@ -45,9 +47,9 @@ fn Plot.surface(self) -> Int {
   heights[if @way is :path_on_bank(crest) { max(crest, @ground) } else { @ground }]
 }
 
-fn Plot.floor(self) -> Int {
-  @surface() + 1 + heights[@stilts else panic("there's no house")]
-}
+fn Plot.raised_by(self, stilts: Step) -> Int { @surface() + 1 + heights[stilts] }
+
+fn Plot.floor(self) -> Int { @raised_by(@stilts else panic("there's no house")) }
 
 // The cells that have houses, in the survey's order, which isn't reading order.
 pub fn Village.homes(self) -> List<Int> {
@@ -57,7 +59,10 @@ pub fn Village.homes(self) -> List<Int> {
 pub fn Village.survey(self) -> Text {
   var lines = @plots.chunks(side).map(row => row.map(plot => "{heights[plot.ground]}").join(" "))
   for spring in @springs { lines.push("river {place(cell_of(spring))}") }
-  for refuge in @named() { lines.push("refuge {place(refuge)}") }
+  for (cell, floor) in @refuge_lines() {
+    lines.push("refuge {place(cell)}" + if floor is some(height) { " {height}" } else { "" })
+  }
+
   for home in @homes() {
     lines.push("house {place(home)} {@plots[home].floor()} H{home}")
   }
@@ -76,19 +81,29 @@ pub fn Village.survey(self) -> Text {
 
 fn Village.paved(self) -> List<Int> { cells_where(cell => @plots[cell].way != :unpaved) }
 
-fn Village.named(self) -> List<Int> {
-  @named_refuges.map(cell_of).filter(cell => @paved().has(cell))
+// The cell that each `refuge` line gives, and its floor if it has one.
+fn Village.refuge_lines(self) -> List<(Int, Int?)> {
+  @named_refuges.filter(named => @paved().has(cell_of(named.spot))).map(named => {
+    cell = cell_of(named.spot)
+    (cell, named.stilts.map(stilts => @plots[cell].raised_by(stilts)))
+  })
 }
+
+fn Village.named(self) -> List<Int> { @refuge_lines().map(line => line.0) }
 
 fn Village.wet(self, level: Int) -> List<Int> {
   region(@springs.map(cell_of), cells_where(cell => @plots[cell].surface() < level))
 }
 
-// The cells whose footpaths are out of the water.
+// The cells whose footpaths are out of the water, or that have a refuge's floor above it.
 pub fn Village.walkable(self, level: Int) -> List<Int> {
   wet = @wet(level)
+  on_stilts =
+    @refuge_lines().filter(line => line.1 is some(floor) and level <= floor).map(line => line.0)
   @paved().filter(cell => {
-    not wet.has(cell) or (@plots[cell].way is :boardwalk(deck) and level <= heights[deck])
+    not wet.has(cell)
+      or on_stilts.has(cell)
+      or (@plots[cell].way is :boardwalk(deck) and level <= heights[deck])
   })
 }
 
@@ -171,7 +186,8 @@ pub fn Village.gauge(self) -> List<Text> {
   }
 
   // Nothing changes until the river tops some ground, crest, deck or floor.
-  for top in Set.of(heights + @homes().map(home => @plots[home].floor())).keys().sorted() {
+  floors = @homes().map(home => @plots[home].floor()) + @refuge_lines().filter_map(line => line.1)
+  for top in Set.of(heights + floors).keys().sorted() {
     level = top + 1
     events = @events(level)
     if events.is_empty() { continue }

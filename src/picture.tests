@@ -56,6 +56,18 @@ test "a wet floor is marked even if a boardwalk still leads to the house" {
   expect svg.count(Plight.floor_wet.color) == 3  // On the map, in the key and in the list.
 }
 
+test "a refuge's stilts change the houses' marks on a map, and nothing else" {
+  text = "river 1,1\npath 2,1 3,1\nhouse 3,1 500 Ada\n0 50 450\nrefuge 2,1"
+  for level in [50, 401] { expect draw("{text} 400", level) == draw(text, level) }
+
+  // The footpath under the refuge is still dotted, and there's no boardwalk.
+  (raised, low) = (draw("{text} 400", 400), draw(text, 400))
+  expect raised.contains(">Ada: path dry<") and low.contains(">Ada: path lost<")
+  expect raised.contains("Houses with no dry path: 0 of 1. Wet floors: 0.")
+  expect lines_on_map(Picture.read(raised)).map(style) == lines_on_map(Picture.read(low)).map(style)
+  expect_houses_to_be_shown(Forecast.of(survey.parse("{text} 400")), each(400, 401))
+}
+
 test "a long name is shortened to fit its column" {
   expect shortened("é".repeat(28)) == "é".repeat(28)
   expect shortened("é".repeat(29)) == "é".repeat(27) + "…"

@@ -226,6 +226,7 @@ type Feature =
   | path(Course)
   | boardwalk(Height, Course)
   | house(Column, Row, Height)
+  | refuge(Column, Row, Height)
 
 type Features = List<Feature> where it.size <= 12
 
@@ -233,6 +234,18 @@ fn written(course: Course) -> Text { course.map(((x, y)) => "{x + 1},{y + 1}").j
 
 fn drawn(grid: Grid, course: Course) -> Line {
   Line.through(grid, course.map(((x, y)) => Point { x, y }))
+}
+
+// The lowest that a floor can be in the cell.
+fn top_of(grid: Grid, ground: [Height], features: [Feature], cell: Int) -> Height {
+  var top = ground[cell]
+  for feature in features {
+    if feature is :bank(crest, course) and drawn(grid, course).cells.has(cell) {
+      top = max(top, crest)
+    }
+  }
+
+  top
 }
 
 test "all that's written is read, exactly and in order" (
@@ -263,15 +276,15 @@ test "all that's written is read, exactly and in order" (
         expected.footpaths.push(Footpath { deck, line: drawn(grid, course) })
       }
       :house(x, y, height) => {
-        var floor = max(height, ground[3 * y + x])
-        for other in features {
-          if other is :bank(crest, course) and drawn(grid, course).cells.has(3 * y + x) {
-            floor = max(floor, crest)
-          }
-        }
-
+        floor = max(height, top_of(grid, ground, features, 3 * y + x))
         lines.push("house {written([(x, y)])} {floor} No. {index}")
         expected.houses.push(House { name: "No. {index}", place: Point { x, y }, floor })
+      }
+      :refuge(x, y, height) => {
+        floor = max(height, top_of(grid, ground, features, 3 * y + x))
+        lines.append(["refuge {written([(x, y)])} {floor}", "path {written([(x, y)])}"])
+        expected.footpaths.push(Footpath { deck: none, line: drawn(grid, [(x, y)]) })
+        expected.refuges.push(Refuge { place: Point { x, y }, floor })
       }
     }
   }
