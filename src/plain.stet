@@ -50,7 +50,7 @@ pub spec fn Plain.is_drawn(self) -> Bool {
     and every footpath in @footpaths { footpath.line.is_drawn_on(@grid) }
 }
 
-// Whether each house stands on the map above its ground, and each refuge is on a footpath.
+// Whether each floor is on the map above its ground, and each refuge is on a footpath.
 pub spec fn Plain.is_well_placed(self) -> Bool {
   (every house in @houses {
     @grid.has(house.place)
@@ -59,17 +59,27 @@ pub spec fn Plain.is_well_placed(self) -> Bool {
   })
     and every refuge in @refuges {
       @grid.has(refuge.place)
-        and any footpath in @footpaths { footpath.line.cells.has(number_of(@grid, refuge.place)) }
+        and (any footpath in @footpaths { footpath.line.cells.has(number_of(@grid, refuge.place)) })
+        and if refuge.floor is some(floor) {
+          @ground.get(number_of(@grid, refuge.place)) is some(ground) and ground <= floor
+        }
     }
 }
 
 // Whether each floor is at least as high as every embankment that's drawn over its cell.
 pub spec fn Plain.floors_clear_banks(self) -> Bool {
-  every house in @houses {
+  (every house in @houses {
     every bank in @banks {
       if covers(bank.line.points, house.place) { bank.crest <= house.floor }
     }
-  }
+  })
+    and every refuge in @refuges {
+      every bank in @banks {
+        if refuge.floor is some(floor) and covers(bank.line.points, refuge.place) {
+          bank.crest <= floor
+        }
+      }
+    }
 }
 
 // The height of each cell, with the embankments built on it.

@@ -50,7 +50,7 @@ pub fn parse(text: Str) -> Plain {
     fail Mistake { line: none, message: "there's no river: add a line such as `river 1,5 20,7`" }
   }
 
-  check_crests(plain, features.filter(entry => entry.text.starts_with("house")))
+  check_crests(plain, features)
   plain
 }
 
@@ -126,6 +126,7 @@ fn Entry.add_to(self, edit plain: Plain, edit house_names: Set<Text>) {
         fail @mistake("no path or boardwalk goes through {place}, so nobody could get there")
       }
 
+      if refuge.floor is some(floor) { @check_floor(plain, refuge.place, floor) }
       plain.refuges.push(refuge)
     }
     ["house", place, floor, _, ..] => {
@@ -135,7 +136,7 @@ fn Entry.add_to(self, edit plain: Plain, edit house_names: Set<Text>) {
         floor: @height(floor),
       }
 
-      @check_floor(plain, house)
+      @check_floor(plain, house.place, house.floor)
       if not house_names.add(unicode.name_key(house.name)) {
         fail @mistake("there's already a house called {house.name}")
       }
@@ -159,30 +160,40 @@ fn help_for(keyword: Str) -> Text {
 }
 
 // A floor under the ground was probably given as the length of its stilts.
-fn Entry.check_floor(self, plain: Plain, house: House) {
-  ground = plain.ground[plain.grid.cell_at(house.place)]
-  if house.floor < ground {
+fn Entry.check_floor(self, plain: Plain, place: Point, floor: Height) {
+  ground = plain.ground[plain.grid.cell_at(place)]
+  if floor < ground {
     fail @mistake(
-      "the floor at {house.floor} is under the ground at {ground}: measure both from the gauge's zero"
+      "the floor at {floor} is under the ground at {ground}: measure both from the gauge's zero"
     )
   }
 }
 
-// A house in an embankment's cell could be on either side of it, so it has to stand on top. This
-// waits until every embankment is read. `entries` has the line of each house, in order.
-fn check_crests(plain: Plain, entries: [Entry]) {
+// A floor in an embankment's cell could be on either side of it, so it has to stand on top. This
+// waits until every embankment is read. `features` has the lines in the order that they were read.
+fn check_crests(plain: Plain, features: [Entry]) {
   claim if succeeds and plain.is_drawn() { plain.floors_clear_banks() }
 
   // The floors are known to clear the ground, so only a crest can be higher.
   surface = plain.surface()
+  house_entries = features.filter(entry => entry.text.starts_with("house"))
   for at, house in plain.houses {
-    top = surface[plain.grid.cell_at(house.place)]
-    if house.floor < top {
-      fail entries[at].mistake(
-        "the floor at {house.floor} is under the embankment's crest at {top}: "
-          + "move the house off the embankment, or measure its floor from the gauge's zero"
-      )
-    }
+    house_entries[at].check_crest("house", house.floor, surface[plain.grid.cell_at(house.place)])
+  }
+
+  refuge_entries = features.filter(entry => entry.text.starts_with("refuge"))
+  for at, refuge in plain.refuges {
+    floor = refuge.floor else continue
+    refuge_entries[at].check_crest("refuge", floor, surface[plain.grid.cell_at(refuge.place)])
+  }
+}
+
+fn Entry.check_crest(self, building: Str, floor: Height, top: Height) {
+  if floor < top {
+    fail @mistake(
+      "the floor at {floor} is under the embankment's crest at {top}: "
+        + "move the {building} off the embankment, or measure its floor from the gauge's zero"
+    )
   }
 }
 

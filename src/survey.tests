@@ -89,10 +89,26 @@ test "a floor can't be under a diagonal embankment's extra cell, and the highest
     .starts_with("4: the floor at 299 is under the embankment's crest at 300: ")
 }
 
+test "a refuge's floor can't be under the ground, even if another line gives a higher one" {
+  expect complaint(small + "path 3,2\nrefuge 3,2 6") == "accepted"
+  expect complaint(small + "path 3,2\nrefuge 3,2 5\n{each("", "refuge 3,2 400", "bank 9 3,2")}")
+    == "5: the floor at 5 is under the ground at 6: measure both from the gauge's zero"
+}
+
+test "a refuge's floor can't be under an embankment, which may be written after it" {
+  refuges = small + "path 1,1 3,1\nrefuge 1,1\nhouse 3,1 9 Ada\nrefuge 2,1 299\n"
+  expect complaint(refuges + "bank 299 2,1") == "accepted"
+  expect complaint(refuges + "bank 300 1,1 2,2")
+    == "7: the floor at 299 is under the embankment's crest at 300: "
+      + "move the refuge off the embankment, or measure its floor from the gauge's zero"
+}
+
 // Changes one byte, or cuts the survey off there.
 test "a damaged survey is read or refused, and never panics" (position: u16, new_byte: u8?) {
-  var bytes =
-    concat([small, "bank 9 2,1 3,2\npath 1,1 3,1\nboardwalk 8 3,2\nrefuge 3,1\nhouse 2,1 7 A"])
+  var bytes = concat([
+    small,
+    "bank 9 2,1 3,2\npath 1,1 3,1\nboardwalk 8 3,2\nrefuge 3,1\nrefuge 3,2 9\nhouse 2,1 7 A",
+  ])
   at = Int(position) % bytes.size
   if new_byte is some(byte) { bytes[at] = byte } else { bytes.truncate(at) }
   _ = complaint(bytes.utf8_lossy())
