@@ -220,7 +220,7 @@ pub fn house_symbol(plight: Plight, number: Str) -> Html {
     """
 }
 
-pub fn refuge_symbol() -> Html {
+fn refuge_symbol() -> Html {
   "<circle r='8' fill='#1c7c3c' stroke='#ffffff' stroke-width='1.5'/><path d='M-4.5 3.5l4.5 -8l4.5 8z' fill='#ffffff'/>"
 }
 

@@ -4,7 +4,7 @@ import ./gauge { Scale }
 import ./houses { Forecast }
 import ./lettering { room_for }
 import ./marks { Event, Mark }
-import ./picture { house_symbol, refuge_symbol }
+import ./picture { house_symbol }
 import ./report
 
 // The page's layout, in pixels. The gauge and the page grow to fit the words.
@@ -22,6 +22,7 @@ const font_size = 15
 
 const subtitle = "What happens at each mark on the gauge"
 const plain_ink = "#25313b"
+const loss_ink = "#7a1030"
 
 // A line of words, which is a heading if it has no symbol.
 data Row { words: Text, ink: Text = plain_ink, symbol: Html? = none }
@@ -72,12 +73,12 @@ fn label_for(forecast: Forecast, mark: Mark) -> List<Row> {
   [Row { words: report.mark_heading(mark) }] + mark.events.map(event => event_row(forecast, event))
 }
 
-// Houses and refuges are marked as they are on the maps.
+// Houses are marked as they are on the maps.
 fn event_row(forecast: Forecast, event: Event) -> Row {
   words = report.event_line(forecast, event)
   match event {
     :sudden_flood(_) => Row { words, ink: "#1a56a8", symbol: flood_symbol() }
-    :refuge_lost(_) => Row { words, ink: "#1c7c3c", symbol: refuge_symbol() }
+    :refuge_lost(_) => Row { words, ink: loss_ink, symbol: lost_refuge_symbol() }
     :water_beneath(_) => Row { words, symbol: ripple(0, "#68aee0") }
     :path_lost(_, _) => Row { words, ink: "#a35a00", symbol: house_symbol(:cut_off, "") }
     :floor_wet(_) => Row { words, ink: "#c81e2e", symbol: house_symbol(:floor_wet, "") }
@@ -90,6 +91,14 @@ fn ripple(y: Int, color: Str) -> Html {
 
 fn flood_symbol() -> Html {
   "<rect x='-10' y='-9' width='20' height='18' rx='3' fill='#1a56a8'/>{ripple(-3, "#ffffff")}{ripple(3, "#ffffff")}"
+}
+
+// The maps' refuge, in another color and crossed out.
+fn lost_refuge_symbol() -> Html {
+  """
+    <circle r="9" fill="{loss_ink}"/><path d="M-5.5 4l5.5 -10l5.5 10z" fill="#ffffff"/>
+    <path d="M-9 9L9 -9" stroke="{loss_ink}" stroke-width="2.2" stroke-linecap="round"/>
+    """
 }
 
 fn Row.width(self) -> Int {

@@ -1,5 +1,6 @@
 // These tests read a poster back, and compare it with what `gauge` prints.
 import ./model { Village }
+import ./picture
 import ./survey
 import ./svg { Picture, Shape, Spot }
 
@@ -99,6 +100,19 @@ test "each kind of event has a color and a symbol of its own" {
   events = rows_on(poster)[1..]
   expect Set.of(events.map(row => row.get("fill"))).size == events.size == 5
   expect Set.of(events.map(row => poster.symbol_for(row.words)[0].get("fill"))).size == 5
+}
+
+test "a lost refuge is red and crossed out, with none of a safe refuge's green" {
+  forecast = Forecast.of(survey.parse("river 1,1\npath 2,1\nrefuge 2,1 400\n0 50"))
+  poster = poster_of(forecast)
+  [heading, row] = rows_on(poster) else panic("there isn't one event")
+  expect heading.words.starts_with("401 cm") and row.get("fill") == "#7a1030"
+
+  [disc, _, slash] = poster.symbol_for("Refuge lost: 2,1") else panic("it isn't crossed out")
+  expect disc.get("fill") == row.get("fill") and slash.get("stroke") == row.get("fill")
+
+  safe = Picture.read(picture.depth_map(forecast, 400)).symbol_for("Refuge, where the paths lead")
+  expect not draw(forecast, marks.find(forecast)).contains(safe[0].get("fill"))
 }
 
 test "a label is moved only as far as it has to be" {
