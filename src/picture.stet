@@ -22,8 +22,8 @@ const map_height = 560
 const key_left = 980
 const row_height = 24
 
-// The houses are listed in columns under the map.
-const list_top = map_top + map_height + 30
+// The houses are listed in columns under the map, well clear of the numbers along its edge.
+const list_top = map_top + map_height + 52
 const list_columns = 3
 const list_column_width = 390
 const max_name_chars = 28

@@ -54,6 +54,22 @@ test "the numbers stand clear of a crowd that spills off the plain" {
   }
 }
 
+test "there's a clear gap between the columns' numbers and the list of houses" {
+  // The first is the example's size. The crowd can push the numbers down.
+  (width, height) = each((60, 40), (3, 140), (210, 135))
+  map = flat_map(
+    width,
+    height,
+    List.filled_by(9, at => "house {width},{height} 9 Door {at}\n").join(""),
+  )
+
+  // In the list, a roof reaches 10 pixels above the house's middle.
+  roof = map.symbol_for("Door 0: no path")[0].origin.y - 10.0
+  columns = numbers_with_tick(map, "M0 0v")
+  expect not columns.is_empty()
+  expect columns.all(column => column.origin.y + column.number("y") + 20.0 <= roof)
+}
+
 test "a small map has every number, a larger one has round steps, and a thin side has just 1" {
   expect numbered(4, 120.0, 11) == [1, 2, 3, 4]
   expect numbered(23, 14.0, 15) == [2, 4, 6, 8, 10, 12, 14, 16, 18, 20, 22]
