@@ -54,9 +54,45 @@ pub fn wet_underfoot_from(flood: Flood, plain: Plain) -> List<Int?> {
     }
   }
 
+  var marks = footpaths_wet_from(flood, plain.footpaths)
+  spec on_footpaths = marks
+  for at, refuge in plain.refuges {
+    invariant marks.size == on_footpaths.size
+    invariant every cell, mark in marks {
+      (mark is none) == (on_footpaths[cell] is none) and every level: Int {
+        is_below(level, mark)
+          == (is_below(level, on_footpaths[cell])
+            or (mark is not none
+              and any done in plain.refuges[..at] { has_dry_floor(flood, done, cell, level) }))
+      }
+    }
+
+    floor = refuge.floor else continue
+    cell = flood.grid.cell_at(refuge.place)
+    mark = marks[cell] else panic("a refuge is on a footpath")
+    marks[cell] = max(mark, flood.covers_from(cell, floor))
+  }
+
+  marks
+}
+
+// For each cell, the lowest level at which all of its footpaths are wet, or none if it has none.
+fn footpaths_wet_from(flood: Flood, footpaths: [Footpath]) -> List<Int?> {
+  claim result.size == flood.surface.size
+  claim every cell, mark in result { (mark is not none) == is_paved(footpaths, cell) }
+  claim every mark in result {
+    if mark is some(known) { known > lowest_height }
+  }
+
+  claim every cell, mark in result {
+    every level: Int {
+      is_below(level, mark)
+        == any footpath in footpaths { keeps_feet_dry(flood, footpath, cell, level) }
+    }
+  }
+
   var marks: List<Int?> = List.filled(flood.surface.size, none)
-  for footpath in plain.footpaths { add_footpath(edit marks, flood, footpath) }
-  for refuge in plain.refuges { add_floor(edit marks, flood, refuge) }
+  for footpath in footpaths { add_footpath(edit marks, flood, footpath) }
 
   marks
 }
@@ -89,13 +125,6 @@ fn add_footpath(edit marks: List<Int?>, flood: Flood, footpath: Footpath) {
 
     marks[cell] = max(marks[cell] else wet_from, wet_from)
   }
-}
-
-fn add_floor(edit marks: List<Int?>, flood: Flood, refuge: Refuge) {
-  floor = refuge.floor else return
-  cell = flood.grid.cell_at(refuge.place)
-  mark = marks[cell] else panic("a refuge is on a footpath")
-  marks[cell] = max(mark, flood.covers_from(cell, floor))
 }
 
 // For each cell, the lowest level at which it has no dry way to a refuge. That's none if no
