@@ -1,6 +1,6 @@
 // Where the river's water is at each level.
 import ./grid { Grid, Route, leads_to, share_edge }
-import ./plain { Height, Plain }
+import ./plain { Height, Plain, Refuge }
 import ./search
 
 pub type Flood {
@@ -104,6 +104,14 @@ pub fn Flood.depth(self, cell: Size, level: Height) -> Int {
 pub proof fn raising_the_river_dries_nothing(flood: Flood, cell: Size, low: Height, high: Height) {
   require cell < flood.surface.size, low <= high
   claim flood.depth(cell, low) <= flood.depth(cell, high)
+}
+
+// Whatever the refuges and their floors are, each cell gets wet at the same level.
+pub proof fn stilts_hold_back_no_water(plain: Plain, refuges: List<Refuge>, cell: Size) {
+  require cell < plain.ground.size
+  claim if Flood.of(plain) returns before and Flood.of(Plain { ..plain, refuges }) returns after {
+    before.wet_from(cell) == after.wet_from(cell)
+  }
 }
 
 // The bank only has to close off the hollow's edges, so its cells may touch just at their corners.

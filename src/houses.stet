@@ -1,7 +1,7 @@
 // What the rising river does to each house.
 import ./flood { Flood, river_reaches }
 import ./grid { Route, leads_to, number_of, share_edge }
-import ./plain { Footpath, House, Plain }
+import ./plain { Footpath, House, Plain, Refuge }
 import ./walking { are_the_refuges, can_walk, is_below, is_paved }
 
 // The lowest river levels at which these things happen to a house.
@@ -127,6 +127,28 @@ pub proof fn no_floor_is_dry_beside_higher_water(
     } by {
       prove leads_to(grid, Route { cells: route.cells + [cell] }, river, cell)
     }
+  }
+}
+
+// A house in a refuge's own cell is never told that it's cut off while that refuge's floor is dry.
+pub proof fn a_dry_refuge_shelters_its_own_cell(
+  plain: Plain,
+  refuge: Refuge,
+  outlook: Outlook,
+  level: Int,
+) {
+  require plain.is_well_placed(), plain.refuges.has(refuge), outlook.house.place == refuge.place
+  claim if Forecast.of(plain) returns forecast
+      and forecast.outlooks.has(outlook)
+      and refuge.floor is some(floor)
+      and (level <= floor or level < outlook.water_beneath) {
+    outlook.has_path(level)
+  }
+
+  if Forecast.of(plain) returns forecast and forecast.outlooks.has(outlook) {
+    spec cell = number_of(plain.grid, refuge.place)
+    prove is_true_at(outlook, plain, forecast.flood, forecast.refuges, level)
+    prove leads_to(plain.grid, Route { cells: [cell] }, forecast.refuges, cell)
   }
 }
 

@@ -65,6 +65,17 @@ pub spec fn has_true_cut(event: Event, forecast: Forecast, level: Int) -> Bool {
   }
 }
 
+// Whether each cell that the event says is a lost refuge is one, and goes under at this very level.
+pub spec fn has_true_losses(event: Event, forecast: Forecast, level: Int) -> Bool {
+  if event is :refuge_lost(cells) {
+    every cell in cells {
+      forecast.refuges.has(cell)
+        and cuts.is_dry(forecast, cell, level - 1)
+        and not cuts.is_dry(forecast, cell, level)
+    }
+  }
+}
+
 // A mark for each level that has an event, lowest first.
 pub fn find(forecast: Forecast) -> List<Mark> {
   claim every at in 1..result.size { result[at - 1].level < result[at].level }
@@ -74,6 +85,10 @@ pub fn find(forecast: Forecast) -> List<Mark> {
 
   claim every mark in result {
     every event in mark.events { has_true_cut(event, forecast, mark.level) }
+  }
+
+  claim every mark in result {
+    every event in mark.events { has_true_losses(event, forecast, mark.level) }
   }
 
   // Each level that's listed for a house has a mark. That tells of it once, and no other does.
@@ -159,6 +174,7 @@ spec fn tell_each_once(entries: [Entry], outlooks: [Outlook]) -> Bool {
 fn all_entries(forecast: Forecast) -> List<Entry> {
   claim tell_each_once(result, forecast.outlooks)
   claim every entry in result { has_true_cut(entry.event, forecast, entry.level) }
+  claim every entry in result { has_true_losses(entry.event, forecast, entry.level) }
 
   surge_entries(forecast)
     + refuge_entries(forecast)
@@ -174,13 +190,19 @@ fn surge_entries(forecast: Forecast) -> List<Entry> {
 
 fn refuge_entries(forecast: Forecast) -> List<Entry> {
   claim every entry in result { entry.event is :refuge_lost(_) }
+  claim every entry in result { has_true_losses(entry.event, forecast, entry.level) }
 
   wet_from = walking.wet_underfoot_from(forecast.flood, forecast.plain)
-  Set.of(forecast.refuges)
-    .keys()
-    .sorted()
-    .group_by(cell => wet_from[cell] else panic("a refuge is on a footpath"))
-    .map((level, cells) => Entry { level, event: :refuge_lost(cells) })
+  refuges = Set.of(forecast.refuges).keys().sorted()
+  prove every cell in refuges { forecast.refuges.has(cell) }
+  losses = refuges.group_by(cell => wet_from[cell] else panic("a refuge is on a footpath"))
+  prove every level, cells in losses {
+    every cell in cells {
+      refuges.has(cell) and wet_from.get(cell) is some(some(mark)) and mark == level
+    }
+  }
+
+  losses.map((level, cells) => Entry { level, event: :refuge_lost(cells) })
 }
 
 spec fn have_own_cuts(entries: [Entry], places: [Cut]) -> Bool {

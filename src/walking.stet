@@ -181,6 +181,45 @@ fn negated(numbers: [Int?]) -> List<Int?> {
   numbers.map(number => number.map(known => -known))
 }
 
+// If no refuge has a floor, a way is dry just when its footpaths are.
+pub proof fn without_floors_only_footpaths_count(
+  flood: Flood,
+  plain: Plain,
+  refuges: [Int],
+  cell: Int,
+  level: Int,
+) {
+  require every refuge in plain.refuges { refuge.floor is none }
+  claim can_walk(flood, plain, refuges, cell, level) == any route: Route {
+    leads_to(flood.grid, route, refuges, cell) and every step in route.cells {
+      any footpath in plain.footpaths { keeps_feet_dry(flood, footpath, step, level) }
+    }
+  }
+}
+
+// Giving a refuge its first floor, or a higher one, never takes anyone's way from them.
+pub proof fn stilts_cut_nobody_off(
+  flood: Flood,
+  plain: Plain,
+  raised: Plain,
+  refuges: [Int],
+  cell: Int,
+  level: Int,
+) {
+  require raised.footpaths == plain.footpaths
+  require every refuge in plain.refuges {
+    if refuge.floor is some(floor) {
+      any other in raised.refuges {
+        other.place == refuge.place and other.floor is some(higher) and higher >= floor
+      }
+    }
+  }
+
+  claim if can_walk(flood, plain, refuges, cell, level) {
+    can_walk(flood, raised, refuges, cell, level)
+  }
+}
+
 pub spec fn is_paved(footpaths: [Footpath], cell: Int) -> Bool {
   any footpath in footpaths { footpath.line.cells.has(cell) }
 }
