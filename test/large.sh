@@ -35,3 +35,11 @@ grep -qF 'Water covers 501,499 of 1,001,000 cells.' maps/depth-251.svg
 "$PROGRAM" gauge survey.txt > marks
 grep -qx '251 cm: wet cells 501499, houses with no dry path 999, wet floors 0' marks
 grep -qx '  Sudden flood: 250750 cells, up to 251 cm deep, entering at 500,501' marks
+
+# Each house's cell becomes a refuge on stilts, which holds until the house's own floor is wet.
+awk '{ print } $1 == "house" { print "refuge", $2, $3 }' survey.txt > stilts.txt
+"$PROGRAM" levels stilts.txt | cmp - levels
+"$PROGRAM" gauge stilts.txt > marks
+grep -qx '251 cm: wet cells 501499, houses with no dry path 0, wet floors 0' marks
+test "$(grep -c 'Refuge lost' marks)" -eq 999
+test "$(tail -n 3 marks | head -n 1)" = '  Refuge lost: 999,1001'
