@@ -57,18 +57,24 @@ COLUMN,ROW, where 1,1 is the top left cell. A line runs straight from each place
 | `boardwalk DECK PLACE ...` | A raised footpath or a bridge. Water passes under it |
 | `house PLACE FLOOR NAME` | A house. To have a path, it needs a footpath through its own cell |
 | `refuge PLACE` | A safe place on a footpath, such as the school |
+| `refuge PLACE FLOOR` | The same, on stilts. Water passes under it |
 | `title NAME` | The heading of the maps |
 
 Every cell needs a height, so a line of nothing but tabs between two rows is refused as a row that
 wasn't measured. In a sheet that's saved with tabs, an empty top or bottom row can't be noticed,
 since it looks like a blank line, so check those yourself.
 
-A floor can't be under the ground, or under the crest of an embankment that covers its cell, since
-the survey couldn't say which side the house is on. That includes the extra cells that make a
-diagonal into a staircase. A floor may be level with the crest.
+The floor of a house or a refuge can't be under the ground, or under the crest of an embankment that
+covers its cell, since the survey couldn't say which side it's on. That includes the extra cells
+that make a diagonal into a staircase. A floor may be level with the crest.
 
 Only the ground and a river are required. A house has its path while someone can walk from it to a
 refuge with dry feet. A house that no footpath joins to a refuge is listed with "no path".
+
+**A refuge on stilts** holds until the water is over its floor, so `refuge 2,1 400` is lost at 401.
+It lasts longer if a higher deck crosses its cell, or if an embankment still keeps the water away.
+It needs a footpath through its cell, but people climb its steps from the next cell, so only the
+rest of their way must be dry. If you give a place several floors, the highest counts.
 
 **If you name no refuge, the program guesses.** Each network of footpaths then leads to those of its
 cells that the water reaches last, by the numbers that `levels` prints, and the maps mark them. Decks
@@ -93,11 +99,13 @@ A mark's events come in this order. Houses go in the survey's order, and places 
 1. **Sudden flood:** a stretch of cells, joined by their edges, that all first get wet at this level,
    and that's at once more than 50 cm deep somewhere. Water enters at those of its cells that are on
    the river's course, or share an edge with a cell that was already wet.
-2. **Refuge lost:** the refuges, named or guessed, whose footpaths go under.
+2. **Refuge lost:** the refuges, named or guessed, that go under. One on stilts goes under when its
+   floor and its footpaths are all wet.
 3. **Water beneath** a house.
 4. **Path lost.** If the footpath in the house's own cell is under water, it's cut there alone.
    Otherwise it's cut at the cells beside those that the family can still walk to, if a centimeter
-   lower they had a dry way of their own to a refuge. So a flooded dead end is never blamed.
+   lower they had a dry way of their own to a refuge. So a flooded dead end is never blamed. The cell
+   of a refuge on stilts counts as dry until that refuge is lost.
 5. **Floor wet.**
 
 ## What's proved
@@ -118,12 +126,16 @@ These hold for every survey that's accepted, and every river level.
 - A hollow with no river in it stays dry until the water tops the cells along its edges, even where
   those only touch at their corners.
 - Raising the river never dries a cell, or makes it shallower.
+- Stilts hold back no water: each cell gets wet at the same level, whatever the refuges' floors are.
 
 **Houses**
 - Each house that was read has one entry in the results, in order.
 - A floor is wet exactly when water has reached its cell and is above it.
 - No floor is called dry while the river stands above it in a cell that shares an edge with its own.
-- A house has its path exactly when a dry way along footpaths joins it to a refuge.
+- A house has its path exactly when a dry way along footpaths joins it to a refuge. A refuge's
+  cell counts as dry while its floor is. If no refuge has a floor, only the footpaths count.
+- Giving a refuge a floor, or a higher one, never takes a dry way from anyone.
+- A house in the cell of a refuge on stilts has its path while that refuge's floor is dry.
 - The refuges are exactly those that were read. If there are none, they're exactly the cells of each
   network of footpaths that the water reaches last, and then no house on a footpath has "no path".
 - Raising or lowering a deck never moves a refuge.
@@ -134,6 +146,7 @@ These hold for every survey that's accepted, and every river level.
 - Every level that's found for a house's water, path or floor has exactly one event, at that mark.
 - Marks go lowest first, no level has two, and none is empty.
 - A mark's totals are the true counts of wet cells, houses with no dry path and wet floors.
+- Every place that's given as a lost refuge is a refuge, and goes under at that very mark.
 - Every place where a path is cut goes under at that very mark.
 - Every way that the house had a centimeter lower passes through one of those places. This rests on
   one fact about a library's answer, which is checked on every run.
@@ -145,7 +158,8 @@ These hold for every survey that's accepted, and every river level.
   "no dry path".
 - The spots that are found for houses and refuges are a symbol's width or height apart. In a dense
   crowd some find none, and may be hidden. That a small crowd finds room is only tested.
-- The gauge's scale takes in zero and the river's level, and reaches above every floor and crest.
+- The gauge's scale takes in zero and the river's level, and reaches above every house's floor and
+  every crest.
 
 The proofs start from what the survey was read as, and stop at those results. They don't say that
 the program finishes or never panics. That every cell is reached at some level is checked at run
@@ -162,11 +176,13 @@ time.
   dotted, and what the gauge reads. In a crowd, they check that each symbol is in view and has a line
   to its place if it was moved. If Chromium is installed, a script has it measure the words in two
   fonts, to see that none leaves the page or runs into another.
-  Other tests check that each column's and row's number is in its place, clear of the houses.
+  Other tests check that each column's and row's number is in its place, clear of the houses and
+  their list, and that a refuge's stilts draw no boardwalk.
 - **The gauge's marks.** All that `gauge` prints for generated villages is compared with a slow
-  model. That includes the sudden floods, the refuges that are lost, the order of events and
+  model. That includes the sudden floods, that no lost refuge is left out, the order of events and
   places, and that a flooded dead end is never blamed for a cut.
 - **Drawing the poster.** Tests read it back, and check that it has every line that's printed, that
   each mark's line leads to its true height, and that no two cross. Chromium measures its words too.
 - **The command:** its files, messages and exit codes. A script runs each command on a million cells,
-  and another runs `gauge` on three million, with 500 houses along a lane.
+  and another runs `gauge` on three million, with 500 houses along a lane. The first also
+  tries 999 refuges on stilts.
