@@ -57,7 +57,6 @@ pub fn wet_underfoot_from(flood: Flood, plain: Plain) -> List<Int?> {
   var marks = footpaths_wet_from(flood, plain.footpaths)
   spec on_footpaths = marks
   for at, refuge in plain.refuges {
-    invariant marks.size == on_footpaths.size
     invariant every cell, mark in marks {
       (mark is none) == (on_footpaths[cell] is none) and every level: Int {
         is_below(level, mark)

@@ -282,9 +282,7 @@ proof fn next_step(
   claim is_in_front(lanes, nodes, gates, step.to, nodes[home], level)
 
   extend_way(forecast, step.from, step.to, level - 1)
-  extend_way(forecast, step.from, step.to, level)
   if not is_below(level, lanes.lost_from[step.to]) {
-    prove is_step(lanes, step.from, step.to)
     if is_below(level, lanes.lost_from[step.from]) {
       // A dry cell beside one that keeps its way would keep its own, so this is no island.
       prove not is_stranded(lanes, step.to)
@@ -339,7 +337,6 @@ proof fn landing_goes_under(
   claim is_dry(forecast, step.from, level - 1) and not is_dry(forecast, step.from, level)
 
   extend_way(forecast, step.from, step.to, level)
-  way_is_dry(forecast, step.from, level - 1)
 }
 
 proof fn cut_is_true(

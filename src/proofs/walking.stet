@@ -225,6 +225,7 @@ proof fn walk_from_peak(flood: Flood, plain: Plain, marks: [Int?], refuges: [Int
     if is_marked(marks, step) { is_dry_underfoot(flood, plain, step, lowest_height) }
   }
 
+  // Nothing is wet at the lowest level, so the trail from a peak is a dry way.
   prove every peak in refuges {
     every route: Route {
       if is_trail(flood.grid, marks, route, peak, cell) {
