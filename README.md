@@ -109,7 +109,9 @@ A mark's events come in this order. Houses go in the survey's order, and places 
 5. **Floor wet.**
 
 ## What's proved
-These hold for every survey that's accepted, and every river level.
+These hold at every river level, for the survey as it was read. Reading it, printing the lists and
+drawing the pictures are only tested. It isn't proved that the program always finishes, or that it
+never stops with an internal error.
 
 **Lines**
 - A river, embankment or footpath covers exactly the cells that its line passes through, and the
@@ -126,44 +128,44 @@ These hold for every survey that's accepted, and every river level.
 - A hollow with no river in it stays dry until the water tops the cells along its edges, even where
   those only touch at their corners.
 - Raising the river never dries a cell, or makes it shallower.
+- Every cell gets wet at some level. This is checked on every run.
 - Stilts hold back no water: each cell gets wet at the same level, whatever the refuges' floors are.
 
 **Houses**
 - Each house that was read has one entry in the results, in order.
 - A floor is wet exactly when water has reached its cell and is above it.
-- No floor is called dry while the river stands above it in a cell that shares an edge with its own.
+- No house's floor is called dry while the river stands above it in a cell that shares an edge with
+  the house's.
 - A house has its path exactly when a dry way along footpaths joins it to a refuge. A refuge's
   cell counts as dry while its floor is. If no refuge has a floor, only the footpaths count.
-- Giving a refuge a floor, or a higher one, never takes a dry way from anyone.
+- Once a refuge is named, giving it a floor, or a higher one, never takes a dry way from anyone.
+  Naming your first refuge can, since the program then guesses no others.
 - A house in the cell of a refuge on stilts has its path while that refuge's floor is dry.
-- The refuges are exactly those that were read. If there are none, they're exactly the cells of each
+- The refuges are exactly those that you named. If you named none, they're exactly the cells of each
   network of footpaths that the water reaches last, and then no house on a footpath has "no path".
 - Raising or lowering a deck never moves a refuge.
 - There's a river, every place is on the map, no floor is under the ground or an embankment in its
   cell, and every named refuge is on a footpath.
 
 **The gauge's marks**
-- Every level that's found for a house's water, path or floor has exactly one event, at that mark.
-- Marks go lowest first, no level has two, and none is empty.
+- A house's "Water beneath", "Path lost" and "Floor wet" each appear once, at the mark for that
+  level. A house with no path has no "Path lost".
+- Marks go lowest first. Each has a level of its own, and at least one event.
 - A mark's totals are the true counts of wet cells, houses with no dry path and wet floors.
 - Every place that's given as a lost refuge is a refuge, and goes under at that very mark.
 - Every place where a path is cut goes under at that very mark.
-- Every way that the house had a centimeter lower passes through one of those places. This rests on
-  one fact about a library's answer, which is checked on every run.
+- Every way that the house had a centimeter lower passes through one of those places, though only
+  the first three are printed. One step of this isn't proved, and is checked on every run.
 
 **What's chosen for the map**
 - A wet cell gets the band for its depth. A dry cell is "Dry, though lower than the river" exactly
   when that's so, and is otherwise land. Higher land never gets a lower tint.
-- A house gets the mark for a wet floor if it has one, and otherwise the true one of "a dry path" and
-  "no dry path".
-- The spots that are found for houses and refuges are a symbol's width or height apart. In a dense
-  crowd some find none, and may be hidden. That a small crowd finds room is only tested.
-- The gauge's scale takes in zero and the river's level, and reaches above every house's floor and
-  every crest.
-
-The proofs start from what the survey was read as, and stop at those results. They don't say that
-the program finishes or never panics. That every cell is reached at some level is checked at run
-time.
+- A house is marked "wet floor" exactly when its floor is wet. Otherwise its mark truly says whether
+  it has a dry path.
+- Houses and refuges that find room on the map don't overlap each other. In a dense crowd some find
+  none, and may be hidden. That a small crowd finds room is only tested.
+- The gauge beside a map takes in zero and the river's level, and reaches above every house's floor
+  and every crest.
 
 ## What's only tested
 - **Reading the survey:** that a good one is accepted and its numbers are read exactly, and that a
