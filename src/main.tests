@@ -209,6 +209,26 @@ test "an empty row in a sheet that's saved with tabs is refused" with scenarios 
   })
 }
 
+test "a row that starts with a spreadsheet's error is refused, whatever follows" with scenarios {
+  (rows, line) = each(
+    ("0\t0\t0\n#N/A\t50\t\n40\t40\t40\n300\t300\t300\n", 4),
+    ("0\t0\t0\n\t#N/A\t50\n40\t40\t40\n300\t300\t300\n", 4),
+    ("###,0,0\n50,50,50\n40,40,40\n300,300,300\n", 3),
+  )
+  with_tool(() => {
+    write_file("s.txt", "river 1,1 3,1\nhouse 2,3 320 Weaver\n{rows}")
+    result = run_command("houses s.txt")
+    expect result.exit_code == 1 and result.stdout == ""
+    expect result.stderr.starts_with("floodwater: s.txt:{line}: ")
+  })
+}
+
+test "a # and a space start a comment, whatever else it says" with scenarios {
+  text = "#\n# NORTH, MIDDLE, SOUTH\nriver 1,1 3,1\nhouse 2,3 320 Weaver #2\n0\t0\t0\n"
+    + "\t# #N/A was measured again\n50\t50\t50\n  # 7 8 9\n40\t40\t40\n300\t300\t300\n# The end\t\t\n"
+  with_tool(() => { expect houses_of(text) == ["1 Weaver #2 320 51 no path 321"] })
+}
+
 test "tabs above or below a sheet are blank, and so is an empty line in it" with scenarios {
   features = "river 4,1\npath 1,1 4,4\nrefuge 4,4\nhouse 1,1 400 Ridge house\nbank 300 1,1 4,4\n"
   sheet = "\t\t\t\n300\t0\t0\t0\n0\t300\t0\t0\n\n0\t0\t300\t0\n0\t0\t0\t300\n\t\t\t\n"
