@@ -177,6 +177,41 @@ test "a sheet with cells that have no height is refused, wherever they are" {
   }
 }
 
+test "a row with a spreadsheet's error is refused, whatever is beside it and wherever it is" {
+  others = ["", " ", "50", "n/a", "#REF!"]
+  error = each("#N/A", "###", "#DIV/0!", "#Н/Д", "#n/a")
+  (separator, at) = (each(",", "\t", " "), each(0..3))
+  for first in others {
+    for second in others {
+      for column in 0..3 {
+        var cells = [first, second].map(cell => "{cell}")
+        cells.insert(column, error)
+        var lines: List<Text> = ["1 2 3", "4 5 6", "river 1,1"]
+        lines.insert(at, cells.join(separator))
+        expect complaint(lines.join("\n")).starts_with("{at + 1}: ")
+      }
+    }
+  }
+}
+
+test "a line that starts with # is a comment just if a space or nothing comes next" {
+  indent = each("", " ", "\t", " \t ")
+  words = each("", "note", "HOUSES", "N/A,B,C", "7 8 9", "-7,8,9", "## ### ###", "house 1,1 5 Ada")
+  for at in 0..=3 {
+    for next in ["", " ", " \t", "\t", "\t ", "#", ",", "\u{a0}"] {
+      var lines = small.lines().map(line => "{line}")
+      lines.insert(at, "{indent}#{next}{words}")
+      text = lines.join("\n")
+      if next.starts_with(" ") or (next.is_empty() and words.is_empty()) {
+        expect parse(text) == parse(small)
+      } else {
+        expect complaint(text).starts_with("{at + 1}: ")
+        expect complaint(text).ends_with("start a comment with # and a space")
+      }
+    }
+  }
+}
+
 type Width = Int where 2 <= it <= 4
 type Stray = empty | spaces | spaces_and_tabs | comment | feature
 type SheetLine = measured(Height) | unmeasured | stray(Stray)
