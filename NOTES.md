@@ -28,6 +28,7 @@
 12. For a survey that gives no refuge a floor, every list is what the footpaths alone make it.
 13. Stilts hold back no water: every cell gets wet at the same level with a refuge's floor as
     without it.
+14. A row with a spreadsheet's error in it is never skipped in silence.
 
 ## Other rules
 - Paths lead to a refuge: a house has its path while someone can walk dry, along footpaths, to one.
@@ -61,9 +62,7 @@
 - A line of nothing but tabs is refused anywhere between the first and last rows of heights, even
   among other kinds of line. Elsewhere it's blank, and so is any line of just spaces and tabs that
   has a space.
-- A line that starts with `#` is a comment, unless it looks like a row that starts with a
-  spreadsheet's error, such as `#N/A`: as many cells as the map is wide, a capital in the first, and
-  no small letters. That's refused.
+- A `#` that's followed by a tab doesn't start a comment, even if only tabs follow it.
 - If there are several titles, the last one counts.
 - A refuge of several cells that share edges has just one mark on the map.
 - A symbol that would overlap an earlier one is moved aside, by at most 120 pixels, with a line to its

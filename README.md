@@ -59,10 +59,16 @@ COLUMN,ROW, where 1,1 is the top left cell. A line runs straight from each place
 | `refuge PLACE` | A safe place on a footpath, such as the school |
 | `refuge PLACE FLOOR` | The same, on stilts. Water passes under it |
 | `title NAME` | The heading of the maps |
+| `# WORDS` | A comment |
+
+If a line's first character, after any spaces and tabs, is `#`, it's a comment only if that `#` is
+followed by a space or ends the line. It's then always a comment, whatever else it says. Any other
+such line is refused, even `#note`, so a row that starts with `#N/A` or `###` is never skipped.
 
 Every cell needs a height, so a line of nothing but tabs between two rows is refused as a row that
 wasn't measured. In a sheet that's saved with tabs, an empty top or bottom row can't be noticed,
-since it looks like a blank line, so check those yourself.
+since it looks like a blank line. A row of only spaces and tabs, with a space in it, still passes for
+a blank line too, wherever it is. So check for those yourself.
 
 The floor of a house or a refuge can't be under the ground, or under the crest of an embankment that
 covers its cell, since the survey couldn't say which side it's on. That includes the extra cells
@@ -169,8 +175,8 @@ never stops with an internal error.
 
 ## What's only tested
 - **Reading the survey:** that a good one is accepted and its numbers are read exactly, and that a
-  height that's missing or isn't whole, or a repeated name, is refused. Generated surveys are written
-  and read back.
+  height that's missing or isn't whole, a spreadsheet's error or a repeated name is refused.
+  Generated surveys are written and read back.
 - **Printing the lists.** The list of houses is compared with a model that raises the river a
   centimeter at a time, and the levels with the proved ones.
 - **Drawing the map.** Tests read the SVG of generated villages back, and go by its own key. They

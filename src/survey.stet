@@ -16,7 +16,7 @@ pub fn parse(text: Str) -> Plain {
 
   claim if succeeds { result.floors_clear_banks() }
 
-  var rows = List<Entry>(), features = List<Entry>(), comments = List<Entry>()
+  var rows = List<Entry>(), features = List<Entry>()
   lines =
     text.trim_prefix("\u{feff}").lines().flat_map(line => unicode.split_where(line, ends_line))
   for index, line in lines {
@@ -24,7 +24,8 @@ pub fn parse(text: Str) -> Plain {
     if is_empty_row(line) and not rows.is_empty() { rows.push(entry) }
     first = entry.text.get(0) else continue
     if first == '#' {
-      comments.push(entry)
+      // What follows the # matters, so the end of the line isn't trimmed.
+      Entry { ..entry, text: line.trim_start() }.check_comment()
     } else if first.is_letter() {
       features.push(entry)
     } else {
@@ -38,8 +39,6 @@ pub fn parse(text: Str) -> Plain {
 
   // The ground comes first, wherever it's written, since the features are checked against it.
   var plain = parse_ground(rows)
-  for entry in comments { entry.check_comment(plain.grid) }
-
   var house_names = Set<Text>()
 
   // Refuges come last, since they're checked against the footpaths.
@@ -92,13 +91,11 @@ fn Entry.cells(self) -> List<Str> {
 
 fn Entry.heights(self) -> List<Height> { @cells().map(cell => @height(cell)) }
 
-// A row that starts with a spreadsheet's error, such as #N/A, mustn't pass for a comment. Those
-// errors vary with the language, but they're always in capitals.
-fn Entry.check_comment(self, grid: Grid) {
-  cells = @cells()
-  has_capital = cells[0] != unicode.lower(cells[0])
-  if cells.size == grid.width and has_capital and @text == unicode.upper(@text) {
-    fail @not_a_height(cells[0])
+// A comment needs its space, so that a row that starts with a spreadsheet's error, such as #N/A,
+// can't pass for one.
+fn Entry.check_comment(self) {
+  if @text != "#" and not @text.starts_with("# ") {
+    fail @mistake("`{@cells()[0]}` isn't a height or a comment: start a comment with # and a space")
   }
 }
 
@@ -199,12 +196,8 @@ fn Entry.check_crest(self, building: Str, floor: Height, top: Height) {
 
 fn Entry.height(self, word: Str) -> Height {
   if word.is_empty() { fail @mistake("a height is missing") }
-  number = word.to_int() else fail @not_a_height(word)
+  number = word.to_int() else fail @mistake("`{word}` isn't a height in whole centimeters")
   Height.of(number) else fail @mistake("`{word}` is more than 10,000 km from the gauge's zero")
-}
-
-fn Entry.not_a_height(self, word: Str) -> Mistake {
-  @mistake("`{word}` isn't a height in whole centimeters")
 }
 
 fn Entry.point(self, grid: Grid, word: Str) -> Point {

@@ -148,7 +148,7 @@ test "a mistake is on the line where an editor shows it" {
 
 test "a spreadsheet's error in the first column doesn't make its row a comment" {
   expect complaint("river 1,1\n0,0,0\n#N/A,300,300\n0,0,0")
-    == "3: `#N/A` isn't a height in whole centimeters"
+    == "3: `#N/A` isn't a height or a comment: start a comment with # and a space"
 }
 
 test "an empty cell between tabs doesn't move the heights after it" {
@@ -258,9 +258,10 @@ test "every row of a sheet with tabs keeps its place, or the sheet is refused" (
   expect parse(text).grid.width == width and parse(text).ground == ground
 }
 
-test "a comment needs no space, and can hide a row or number the columns" {
-  comment = each("#", "#HOUSES", "#NB check this", "#7 8 9", "#-7,8,9", "#\t2\t3", "### ### ###")
-  expect parse(small + comment) == parse(small)
+test "a comment needs its space, even to hide a row or number the columns" {
+  words = each("HOUSES", "NB check this", "7 8 9", "-7,8,9", "\t2\t3", "## ### ###")
+  expect parse(small + "# {words}") == parse(small)
+  expect complaint(small + "#{words}").starts_with("4: `#")
 }
 
 test "rows with spaces can be lined up with tabs, and any row can end with one" {
