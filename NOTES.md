@@ -1,12 +1,7 @@
 # Notes
 
 ## Open questions
-- Is a refuge lost when the river is above its floor, but an embankment or a ridge still keeps the
-  water away? The ticket says "one centimeter above its floor", but rules 2, 5 and 11 say that a dry
-  place isn't lost. For now it holds until the water reaches it, as a house's floor does.
-- May a refuge's floor be under the ground, or under an embankment in its cell? The ticket doesn't
-  say, and rule 8 says that no floor is. For now that line is refused, even if another line gives the
-  place a higher floor.
+None.
 
 ## Rules that must always hold
 1. Ground is flooded when the river can actually reach it, and only then.
@@ -47,6 +42,10 @@
 - If no refuge is named, all the cells that tie for last in a network are refuges.
 - A refuge, named or not, counts until its own footpath is under water, and its floor too if it has
   one. So a deck or stilts keep it open, whichever is higher.
+- A refuge holds until the water reaches it, as a house's floor does. So it isn't lost while an
+  embankment or a ridge keeps the water away, even if the river is above its floor.
+- A refuge's floor that's under the ground, or under an embankment in its cell, is refused, even if
+  another line gives the place a higher floor.
 - For walkers and for cuts, the cell of a refuge on stilts is dry for as long as the refuge counts.
 - If a refuge is given several floors, the highest counts. A line with no floor takes nothing away.
 - A refuge isn't a house, so its floor isn't listed or counted among the wet floors.
