@@ -211,11 +211,27 @@ fn spot_meant(picture: Picture, foot: Spot) -> Spot {
   foot
 }
 
-fn refuges_on_map(picture: Picture) -> List<Spot> {
-  color = color_for(picture, "Refuge, where the paths lead")
+const holding = "Refuge, where the paths lead"
+const lost = "Refuge lost"
+
+// Where the key's mark with this meaning is drawn on the map.
+fn refuges_on_map(picture: Picture, meaning: Str = holding) -> List<Spot> {
+  if not picture.all("text").any(text => text.words == meaning) { return [] }
+  color = color_for(picture, meaning)
   picture.all("circle")
     .filter(circle => is_on_map(circle) and circle.get("fill") == color)
     .map(circle => circle.origin)
+}
+
+// The cells that those marks stand for, in reading order.
+fn marked_cells(picture: Picture, grid: Grid, meaning: Str) -> List<Int> {
+  middles = List.filled_by(grid.cell_count(), cell => middle(picture, grid.width, cell))
+  refuges_on_map(picture, meaning)
+    .map(foot => {
+      spot = spot_meant(picture, foot)
+      middles.find_where(other => other.distance_to(spot) < 0.1) else panic("it's on no cell")
+    })
+    .sorted()
 }
 
 // The houses' numbers, in the order that they're drawn.
@@ -375,6 +391,24 @@ test "only refuges are marked as refuges, and each stretch of them is marked onc
     }
 
     expect stretch.intersection(marked).size == 1
+  }
+}
+
+test "a drowned refuge is crossed out, and the dry one beside it has its own mark" {
+  forecast =
+    Forecast.of(survey.parse("river 1,1\npath 2,1 3,1\nrefuge 2,1\nrefuge 3,1 500\n0 50 50"))
+  cases: List<(Height, List<Int>, List<Int>)> = [
+    (50, [1], []),
+    (51, [2], [1]),
+    (300, [2], [1]),
+    (500, [2], [1]),
+    (501, [], [1]),
+  ]
+  for (level, green, red) in cases {
+    svg = depth_map(forecast, level)
+    expect marked_cells(Picture.read(svg), forecast.plain.grid, holding) == green
+    expect marked_cells(Picture.read(svg), forecast.plain.grid, lost) == red
+    expect svg.count(lost) == red.size
   }
 }
 
