@@ -178,6 +178,19 @@ fn Village.events(self, level: Int) -> List<Text> {
   lines
 }
 
+// Nothing changes until the river tops some ground, crest, deck or floor.
+pub fn Village.tops(self) -> List<Int> {
+  floors = @homes().map(home => @plots[home].floor()) + @refuge_lines().filter_map(line => line.1)
+  Set.of(heights + floors).keys().sorted()
+}
+
+// The cells where a map marks the refuges that are lost, or those that hold.
+pub fn Village.refuge_marks(self, level: Int, are_lost: Bool) -> List<Int> {
+  walkable = @walkable(level)
+  alike = @refuges().filter(cell => walkable.has(cell) != are_lost)
+  alike.filter(cell => region([cell], alike)[0] == cell)
+}
+
 // The lines that `gauge` prints.
 pub fn Village.gauge(self) -> List<Text> {
   var lines: List<Text> = ["# What happens at each mark on the gauge."]
@@ -185,9 +198,7 @@ pub fn Village.gauge(self) -> List<Text> {
     if not @with_way(heights[0], []).has(home) { lines.push("No path: H{home}") }
   }
 
-  // Nothing changes until the river tops some ground, crest, deck or floor.
-  floors = @homes().map(home => @plots[home].floor()) + @refuge_lines().filter_map(line => line.1)
-  for top in Set.of(heights + floors).keys().sorted() {
+  for top in @tops() {
     level = top + 1
     events = @events(level)
     if events.is_empty() { continue }

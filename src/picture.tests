@@ -1,3 +1,4 @@
+import ./model
 import ./survey
 import ./svg { Picture, Shape, Spot }
 
@@ -367,30 +368,33 @@ test "the key gives each of its colors one meaning" {
   expect Set.of(Pen.all.map(pen => "{pen.color}")).size == Pen.all.size
 }
 
-test "only refuges are marked as refuges, and each stretch of them is marked once" (
-  village: Village,
+test "each stretch of lost or holding refuges has its own mark, on its first cell" (
+  village: model.Village,
+  stage: u8,
 ) {
-  forecast = village.forecast()
-  grid = forecast.plain.grid
-  picture = Picture.read(depth_map(forecast, village.terrain.level()))
-  marks = refuges_on_map(picture).map(foot => spot_meant(picture, foot))
-  marked = Set.of(forecast.refuges.filter(cell => {
-    marks.any(mark => mark.distance_to(middle(picture, grid.width, cell)) < 0.1)
-  }))
+  forecast = Forecast.of(survey.parse(village.survey()))
+  top = village.tops()[Int(stage) % village.tops().size]
+  for level in [top, top + 1] {
+    picture = Picture.read(depth_map(forecast, level))
+    red = village.refuge_marks(level, are_lost: true)
+    expect marked_cells(picture, forecast.plain.grid, lost) == red
+    expect marked_cells(picture, forecast.plain.grid, holding)
+      == village.refuge_marks(level, are_lost: false)
+    expect picture.all("text").count(text => text.words == lost) == min(red.size, 1)
+  }
+}
 
-  expect marked.size == marks.size
+test "in a crowd with no room, no lost refuge is hidden under a green mark" {
+  refuges = List.filled_by(840, at => "refuge {at + 1},1 {at % 2 * 50}\n").join("")
+  picture = Picture.read(draw("river 1,1\npath 1,1 840,1\n{refuges}" + "0 ".repeat(840), 10))
+  expect refuges_on_map(picture, lost).size == 420 and refuges_on_map(picture).size == 420
 
-  for start in forecast.refuges {
-    var stretch = Set.of([start])
-    for _ in forecast.refuges {
-      for cell in forecast.refuges {
-        if grid.neighbors(cell).any(next => next is some(other) and stretch.has(other)) {
-          stretch.add(cell)
-        }
-      }
-    }
-
-    expect stretch.intersection(marked).size == 1
+  green = color_for(picture, holding)
+  discs = picture.all("circle").filter(is_on_map)
+  for at, disc in discs {
+    if disc.get("fill") != green { continue }
+    beneath = discs[..at].filter(other => other.origin.distance_to(disc.origin) < 18.0)
+    expect beneath.all(other => other.get("fill") == green)
   }
 }
 
