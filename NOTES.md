@@ -24,6 +24,7 @@ None.
 13. Stilts hold back no water: every cell gets wet at the same level with a refuge's floor as
     without it.
 14. A row with a spreadsheet's error in it is never skipped in silence.
+15. A map never shows a lost refuge as safe.
 
 ## Other rules
 - Paths lead to a refuge: a house has its path while someone can walk dry, along footpaths, to one.
@@ -63,9 +64,9 @@ None.
   has a space.
 - A `#` that's followed by a tab doesn't start a comment, even if only tabs follow it.
 - If there are several titles, the last one counts.
-- A refuge of several cells that share edges has just one mark on the map.
 - A symbol that would overlap an earlier one is moved aside, by at most 120 pixels, with a line to its
-  place. Houses come first, in order, and then refuges. One that finds no room goes under the others.
+  place. Houses come first, in order, and then refuges. One that finds no room goes under the others,
+  except that a green mark never covers a lost refuge.
 - Heights and levels have to be within 10,000 km of the gauge's zero.
 - Houses are numbered and listed in the survey's order. Under a map, a name is cut to 28 characters.
 - A heading, a name or a number that might not fit its place on the map is written smaller.

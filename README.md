@@ -21,6 +21,10 @@ that can't be read, and 3 if the output can't be written.
 To find a place such as 46,11 on a map, read its column along the bottom and its row on the right.
 A house or refuge that would hide another on a map is moved aside, with a thin line to its place.
 
+A refuge's mark is green while it holds. From the level at which `gauge` says that it's lost, it's
+dark red and crossed out, and the key gains "Refuge lost". Refuge cells that share edges share one
+mark if they're all lost or all holding, and that's on the first of them in reading order.
+
 ## The survey
 A survey is a text file, whose lines may come in any order:
 
@@ -168,6 +172,8 @@ never stops with an internal error.
   when that's so, and is otherwise land. Higher land never gets a lower tint.
 - A house is marked "wet floor" exactly when its floor is wet. Otherwise its mark truly says whether
   it has a dry path.
+- A refuge's mark is for a cell that is a refuge, and says "lost" exactly when that cell is under
+  water, floor and all. That every stretch of refuges gets a mark is only tested.
 - Houses and refuges that find room on the map don't overlap each other. In a dense crowd some find
   none, and may be hidden. That a small crowd finds room is only tested.
 - The gauge beside a map takes in zero and the river's level, and reaches above every house's floor

@@ -1,5 +1,4 @@
 // Draws a depth map as SVG.
-import graph
 import markup
 import unicode
 import ./crowding
@@ -9,6 +8,7 @@ import ./grid { Grid, Point, number_of }
 import ./houses { Forecast, Outlook, is_true_at }
 import ./lettering { size_to_fit }
 import ./plain { Height, Line, Plain }
+import ./refuges { Marker }
 import ./rulers { Rulers }
 import ./shades { Band, Shade }
 import ./walking { can_walk }
@@ -30,6 +30,8 @@ const max_name_chars = 28
 
 // The room for the words beside a symbol, in the list of houses.
 const label_width = list_column_width - 40
+
+pub const loss_ink = "#7a1030"
 
 // How each kind of line is drawn. The width and dashes are in pixels.
 table Pen   | color: Str | width: F64 | dashes: Str {
@@ -53,7 +55,8 @@ pub fn depth_map(forecast: Forecast, level: Height) -> Text {
   page_height = list_top + list_rows(forecast.outlooks) * row_height + 10
   heading = "{plain.title} with the river at {level} cm"
   heading_size = size_to_fit(heading, 24.0, page_width - map_left - 10, is_bold: true)
-  symbols = village(forecast, level)
+  markers = refuges.markers(forecast, level)
+  symbols = village(forecast, markers, level)
   numbers = Rulers { grid: plain.grid, cell_size: cell_size(plain.grid), moved: symbols.moved }
   page: Html = """
     <svg xmlns="http://www.w3.org/2000/svg" width="{page_width}" height="{page_height}" viewBox="0 0 {page_width} {page_height}" font-family="sans-serif" font-size="13" fill="#25313b">
@@ -67,7 +70,7 @@ pub fn depth_map(forecast: Forecast, level: Height) -> Text {
     {symbols.drawing}
     </g>
     <g transform="translate({map_left - 24} {map_top})">{gauge.draw(forecast, level, map_height)}</g>
-    {key(numbers, has_leaders: not symbols.moved.is_empty())}
+    {key(numbers, markers, has_leaders: not symbols.moved.is_empty())}
     {house_list(forecast.outlooks, level)}
     </svg>
 
@@ -130,55 +133,60 @@ fn Pen.draw(self, points: Str) -> Html {
   "<polyline points='{points}' fill='none' stroke='{@color}' stroke-width='{@width}' stroke-dasharray='{@dashes}' stroke-linecap='round' stroke-linejoin='round'/>\n"
 }
 
-// A level path can be one long refuge, which needs just one mark. That's on its first cell.
-fn refuges_to_mark(grid: Grid, cells: [Int]) -> List<Point> {
-  var unmarked = Set.of(cells), places = List<Point>()
-  for first in cells.sorted() {
-    if not unmarked.has(first) { continue }
-    places.push(Point { x: first % grid.width, y: first / grid.width })
-    stretch = graph.reachable([first], cell => {
-      grid.neighbors(cell).filter_map(next => next).filter(next => unmarked.has(next))
-    })
-
-    for cell in stretch { _ = unmarked.swap_remove(cell) }
-  }
-
-  places
-}
-
 // The houses and refuges, and the new spots of any that were moved aside.
 data Symbols { drawing: Html, moved: List<crowding.Spot> }
 
-fn village(forecast: Forecast, level: Height) -> Symbols {
+// The layers go from the bottom up. A symbol that there's no room for goes on its own place, under
+// the others, except that a green mark never covers a lost refuge.
+type Layer = crowded | holding | crowded_and_lost | top
+
+data Symbol { place: crowding.Spot, drawing: Html, with_room: Layer, without_room: Layer }
+
+fn village(forecast: Forecast, markers: [Marker], level: Height) -> Symbols {
   grid = forecast.plain.grid
-  var places = List<crowding.Spot>(), symbols = List<Html>()
+  var symbols = List<Symbol>()
   for index, outlook in forecast.outlooks {
-    symbol = house_symbol(plight_of(outlook, level), "{index + 1}")
-    places.push(center(grid, outlook.house.place))
-    symbols.push("<g transform='translate(0 -6) scale(1.2)'>{symbol}</g>")
+    house = house_symbol(plight_of(outlook, level), "{index + 1}")
+    symbols.push(Symbol {
+      place: center(grid, outlook.house.place),
+      drawing: "<g transform='translate(0 -6) scale(1.2)'>{house}</g>",
+      with_room: :top,
+      without_room: :crowded,
+    })
   }
 
-  for place in refuges_to_mark(grid, forecast.refuges) {
-    places.push(center(grid, place))
-    symbols.push(refuge_symbol())
+  for marker in markers {
+    place = center(grid, Point { x: marker.cell % grid.width, y: marker.cell / grid.width })
+    symbols.push(
+      if marker.is_lost {
+        Symbol {
+          place,
+          drawing: lost_refuge_symbol(),
+          with_room: :top,
+          without_room: :crowded_and_lost,
+        }
+      } else {
+        Symbol { place, drawing: refuge_symbol(), with_room: :holding, without_room: :crowded }
+      }
+    )
   }
 
-  // A symbol that there's no room for goes on its own place, under the others.
-  var leaders = List<Html>(), under = List<Html>(), over = List<Html>()
+  var leaders = List<Html>(), layers = Layer.all.map(_ => List<Html>())
   var moved = List<crowding.Spot>()
   corner = crowding.Spot { x: 10 * map_width, y: 10 * map_height }
-  for at, found in crowding.spread(places, corner) {
-    spot = found else places[at]
-    if spot != places[at] {
-      leaders.push(leader(spot, places[at]))
+  for at, found in crowding.spread(symbols.map(symbol => symbol.place), corner) {
+    symbol = symbols[at]
+    spot = found else symbol.place
+    if spot != symbol.place {
+      leaders.push(leader(spot, symbol.place))
       moved.push(spot)
     }
 
-    edit layer = if found is none { under } else { over }
-    layer.push("<g transform='translate({coordinates(spot)})'>{symbols[at]}</g>\n")
+    layer = if found is none { symbol.without_room } else { symbol.with_room }
+    layers[Int(layer)].push("<g transform='translate({coordinates(spot)})'>{symbol.drawing}</g>\n")
   }
 
-  Symbols { drawing: "{leaders}{under}{over}", moved }
+  Symbols { drawing: "{leaders}{layers.flat_map(layer => copy layer)}", moved }
 }
 
 // The line from a symbol that was moved aside to its place.
@@ -222,6 +230,14 @@ pub fn house_symbol(plight: Plight, number: Str) -> Html {
 
 fn refuge_symbol() -> Html {
   "<circle r='8' fill='#1c7c3c' stroke='#ffffff' stroke-width='1.5'/><path d='M-4.5 3.5l4.5 -8l4.5 8z' fill='#ffffff'/>"
+}
+
+// A refuge in another color, and crossed out.
+pub fn lost_refuge_symbol() -> Html {
+  """
+    <circle r="9" fill="{loss_ink}"/><path d="M-5.5 4l5.5 -10l5.5 10z" fill="#ffffff"/>
+    <path d="M-9 9L9 -9" stroke="{loss_ink}" stroke-width="2.2" stroke-linecap="round"/>
+    """
 }
 
 fn list_rows(outlooks: [Outlook]) -> Int { outlooks.size.ceil_div(list_columns) }
@@ -297,7 +313,7 @@ fn paint(grid: Grid, cells: [Shade], color_of: fn(Shade) -> Text?) -> List<Html>
   paths
 }
 
-fn key(numbers: Rulers, has_leaders: Bool) -> List<Html> {
+fn key(numbers: Rulers, markers: [Marker], has_leaders: Bool) -> List<Html> {
   var rows = Band.all.map(band => (swatch(band.color), "{band.label}"))
   rows.push((swatch(shades.sheltered_color), "Dry, though lower than the river"))
   rows.push((land_swatch(), "Dry land, from low to high"))
@@ -308,6 +324,7 @@ fn key(numbers: Rulers, has_leaders: Bool) -> List<Html> {
   rows.push((dots(sample), "Any of those, under water"))
   for plight in Plight.all { rows.push((house_symbol(plight, ""), "{plight.label}")) }
   rows.push((refuge_symbol(), "Refuge, where the paths lead"))
+  if markers.any(marker => marker.is_lost) { rows.push((lost_refuge_symbol(), "Refuge lost")) }
   if has_leaders {
     line = leader(crowding.Spot { x: -100, y: 0 }, crowding.Spot { x: 110, y: 0 })
     rows.push((line, "From a crowded symbol to its place"))

@@ -324,12 +324,14 @@ fn Hamlet.forecast(self) -> Forecast {
 
 test "in a crowd, each symbol is in full view on the map, and shows where it belongs" (
   hamlet: Hamlet,
+  is_flooded: Bool,
 ) {
   forecast = hamlet.forecast()
-  expect_houses_to_be_shown(forecast, 3)
+  (level, meaning) = if is_flooded { (3, lost) } else { (0, holding) }
+  expect_houses_to_be_shown(forecast, level)
 
-  picture = Picture.read(depth_map(forecast, 3))
-  [refuge] = refuges_on_map(picture) else panic("there isn't one refuge")
+  picture = Picture.read(depth_map(forecast, level))
+  [refuge] = refuges_on_map(picture, meaning) else panic("there isn't one refuge")
   cell = middle(picture, forecast.plain.grid.width, forecast.refuges[0])
   expect spot_meant(picture, refuge).distance_to(cell) < 0.1
 

@@ -4,7 +4,7 @@ import ./gauge { Scale }
 import ./houses { Forecast }
 import ./lettering { room_for }
 import ./marks { Event, Mark }
-import ./picture { house_symbol }
+import ./picture { house_symbol, loss_ink, lost_refuge_symbol }
 import ./report
 
 // The page's layout, in pixels. The gauge and the page grow to fit the words.
@@ -22,7 +22,6 @@ const font_size = 15
 
 const subtitle = "What happens at each mark on the gauge"
 const plain_ink = "#25313b"
-const loss_ink = "#7a1030"
 
 // A line of words, which is a heading if it has no symbol.
 data Row { words: Text, ink: Text = plain_ink, symbol: Html? = none }
@@ -91,14 +90,6 @@ fn ripple(y: Int, color: Str) -> Html {
 
 fn flood_symbol() -> Html {
   "<rect x='-10' y='-9' width='20' height='18' rx='3' fill='#1a56a8'/>{ripple(-3, "#ffffff")}{ripple(3, "#ffffff")}"
-}
-
-// The maps' refuge, in another color and crossed out.
-fn lost_refuge_symbol() -> Html {
-  """
-    <circle r="9" fill="{loss_ink}"/><path d="M-5.5 4l5.5 -10l5.5 10z" fill="#ffffff"/>
-    <path d="M-9 9L9 -9" stroke="{loss_ink}" stroke-width="2.2" stroke-linecap="round"/>
-    """
 }
 
 fn Row.width(self) -> Int {

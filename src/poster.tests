@@ -115,6 +115,13 @@ test "a lost refuge is red and crossed out, with none of a safe refuge's green" 
   expect not draw(forecast, marks.find(forecast)).contains(safe[0].get("fill"))
 }
 
+test "the maps give a lost refuge the poster's mark" {
+  forecast = Forecast.of(survey.parse("river 1,1\npath 2,1\n0 50"))
+  on_map = Picture.read(picture.depth_map(forecast, 51)).symbol_for("Refuge lost")
+  expect on_map.map(shape => copy shape.tag)
+    == poster_of(forecast).symbol_for("Refuge lost: 2,1").map(shape => copy shape.tag)
+}
+
 test "a label is moved only as far as it has to be" {
   expect stack([10, 50], [20, 20], 100) == [10, 50]
   expect stack([-5, 0, 90, 95], [20, 20, 20, 20], 100) == [0, 20, 60, 80]
