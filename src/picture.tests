@@ -464,6 +464,56 @@ test "a line follows its course, and is dotted just where it's under water" (
   }
 }
 
+const under_water = "Any of those, under water"
+const line_meanings: List<Text> = ["Embankment", "Footpath", "Boardwalk or bridge", under_water]
+
+// A line on the map, with the key's words for it.
+data Drawn { shape: Shape, corners: List<Spot>, radius: F64, meaning: Text }
+
+fn drawn_lines(picture: Picture) -> List<Drawn> {
+  styles = line_meanings.map(meaning => picture.symbol_for(meaning).map(style))
+  lines_on_map(picture).map(shape => {
+    at = styles.find_where(pens => pens.has(style(shape))) else panic("a line isn't in the key")
+    radius = shape.number("stroke-width") / 2.0
+    Drawn { shape, corners: shape.corners(), radius, meaning: line_meanings[at] }
+  })
+}
+
+// What the lines over a spot mean, from the bottom up. Dots count all along their line.
+fn meanings_at(picture: Picture, lines: [Drawn], spot: Spot) -> List<Text> {
+  var meanings = lines
+    .filter(line => spot.distance_to_line(line.corners) < line.radius)
+    .filter(line => picture.shows(line.shape, spot))
+    .map(line => copy line.meaning)
+  meanings.dedup()
+  meanings
+}
+
+// Spots along a straight line, and a little to each side of it, where even a footpath reaches.
+fn spots_along(from: Spot, to: Spot, count: Int) -> List<Spot> {
+  List.filled_by(count + 1, at => {
+    spot = from.towards(to, F64(at) / F64(count))
+    Spot { ..spot, y: spot.y + [0.0, 0.8, -0.8][at % 3] }
+  })
+}
+
+test "on a fine map, a path on an embankment is solid until the water tops it" {
+  (rows, first, last) = each((3, 2, 2), (40, 2, 39))
+  course = "100,{first} 1400,{last}"
+  text = "river 1,1\nbank 300 {course}\npath {course}\nrefuge 1400,{last}\nhouse 100,{first} 400 Weaver\n"
+    + ("0 ".repeat(1500) + "\n").repeat(rows)
+  forecast = Forecast.of(survey.parse(text))
+  for level in [200, 300, 301] {
+    picture = Picture.read(depth_map(forecast, level))
+    lines = drawn_lines(picture)
+    from = middle(picture, 1500, (first - 1) * 1500 + 99)
+    for spot in spots_along(from, middle(picture, 1500, (last - 1) * 1500 + 1399), 40) {
+      expect meanings_at(picture, lines, spot).join(", ")
+        == if level <= 300 { "Embankment, Footpath" } else { under_water }
+    }
+  }
+}
+
 test "a path is dotted in the river, and solid behind a ridge" {
   picture = Picture.read(draw("river 1,1\npath 1,1 3,1\n0 300 0", 100))
   for cell, dashes in ["0.1 7, 0.1 7", "none", "none"] {

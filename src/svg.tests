@@ -8,6 +8,25 @@ pub fn Spot.distance_to(self, other: Spot) -> F64 {
   ((@x - other.x).powi(2) + (@y - other.y).powi(2)).sqrt()
 }
 
+// The spot that's this share of the way to the other.
+pub fn Spot.towards(self, other: Spot, share: F64) -> Spot {
+  Spot { x: @x + share * (other.x - @x), y: @y + share * (other.y - @y) }
+}
+
+// The distance to a line that runs straight from each corner to the next.
+pub fn Spot.distance_to_line(self, corners: [Spot]) -> F64 {
+  var least = @distance_to(corners[0])
+  for at in 1..corners.size {
+    (from, to) = (corners[at - 1], corners[at])
+    if from == to { continue }
+    along = (@x - from.x) * (to.x - from.x) + (@y - from.y) * (to.y - from.y)
+    share = (along / from.distance_to(to).powi(2)).clamp(0.0, 1.0)
+    least = min(least, @distance_to(from.towards(to, share)))
+  }
+
+  least
+}
+
 // An element, with what it inherits from those around it.
 pub data Shape {
   tag: html.Tag,
