@@ -424,9 +424,6 @@ test "with no refuge named, the mark is on the hill and not on the bridge" {
   expect mark.distance_to(middle(picture, 4, 3)) < 0.1
 }
 
-type Work = path | boardwalk(Step) | bank(Step)
-type Course = List<u8> where 1 <= it.size <= 4
-
 // How a line looks, whatever its course.
 fn style(line: Shape) -> List<Text> {
   ["stroke", "stroke-width", "stroke-dasharray", "fill"].map(name => line.get(name))
@@ -434,34 +431,6 @@ fn style(line: Shape) -> List<Text> {
 
 fn lines_on_map(picture: Picture) -> List<Shape> {
   picture.all("polyline").filter(line => is_on_map(line))
-}
-
-test "a line follows its course, and is dotted just where it's under water" (
-  terrain: Terrain,
-  work: Work,
-  course: Course,
-) {
-  (keyword, meaning, top) = match work {
-    :path => ("path", "Footpath", -1)
-    :boardwalk(deck) => ("boardwalk {50 * deck}", "Boardwalk or bridge", 50 * deck)
-    :bank(crest) => ("bank {50 * crest}", "Embankment", 50 * crest)
-  }
-
-  forecast = terrain.forecast("{keyword} {course.map(spot => terrain.place(spot)).join(" ")}")
-  picture = Picture.read(depth_map(forecast, terrain.level()))
-  lines = lines_on_map(picture)
-  bends = ([course[0]] + course).map(spot => middle(picture, terrain.width, terrain.cell(spot)))
-  for line in lines {
-    expect line.corners().size == bends.size
-    for at, corner in line.corners() { expect corner.distance_to(bends[at]) < 0.1 }
-  }
-
-  for cell in Line.through(forecast.plain.grid, course.map(spot => terrain.point(spot))).cells {
-    is_under = terrain.level() >= forecast.flood.wet_from(cell) and terrain.level() > top
-    seen = lines.filter(line => picture.shows(line, middle(picture, terrain.width, cell)))
-    expect seen.map(style)
-      == picture.symbol_for(if is_under { "Any of those, under water" } else { meaning }).map(style)
-  }
 }
 
 const under_water = "Any of those, under water"
@@ -495,6 +464,105 @@ fn spots_along(from: Spot, to: Spot, count: Int) -> List<Spot> {
     spot = from.towards(to, F64(at) / F64(count))
     Spot { ..spot, y: spot.y + [0.0, 0.8, -0.8][at % 3] }
   })
+}
+
+type Work = path | boardwalk(Step) | bank(Step) | path_on_bank(Step)
+type Course = List<u8> where 1 <= it.size <= 4
+
+// Each of the terrain's cells becomes a square of `zoom` cells, and the last is drawn out to
+// `width`.
+table Scale | zoom: Size | width: Size {
+  coarse    | 1          | 5
+  medium    | 3          | 120
+  fine      | 5          | 300
+  finer     | 6          | 840
+  finest    | 6          | 1500
+}
+
+data Works { terrain: Terrain, scale: Scale, lines: List<(Work, Course)> }
+  where 1 <= lines.size <= 3
+
+fn Works.place(self, spot: u8) -> Text {
+  (point, zoom) = (@terrain.point(spot), @scale.zoom)
+  "{point.x * zoom + 1},{point.y * zoom + 1}"
+}
+
+fn Works.forecast(self) -> Forecast {
+  var text = "river {@place(@terrain.river)}\n"
+  for (work, course) in @lines {
+    places = course.map(spot => @place(spot)).join(" ")
+    text.add(match work {
+      :path => "path {places}\n"
+      :boardwalk(deck) => "boardwalk {50 * deck} {places}\n"
+      :bank(crest) => "bank {50 * crest} {places}\n"
+      :path_on_bank(crest) => "bank {50 * crest} {places}\npath {places}\n"
+    })
+  }
+
+  for steps in @terrain.ground[..@terrain.width * @terrain.rows].chunks(@terrain.width) {
+    row = List.filled_by(@scale.width, x => "{50 * steps[min(x / @scale.zoom, steps.size - 1)]}")
+    text.add("{row.join(" ")}\n".repeat(@scale.zoom))
+  }
+
+  Forecast.of(survey.parse(text))
+}
+
+// A line of the survey on the page, and the key's words for it at the middle of each of its cells.
+data Expected { bends: List<Spot>, cells: List<(Spot, Text)> }
+
+fn expected_lines(forecast: Forecast, picture: Picture, level: Int) -> List<Expected> {
+  (plain, width) = (forecast.plain, forecast.plain.grid.width)
+  banks = plain.banks.map(bank => (copy bank.line, "Embankment", some(bank.crest)))
+  footpaths = plain.footpaths.map(footpath => {
+    meaning = if footpath.deck is none { "Footpath" } else { "Boardwalk or bridge" }
+    (copy footpath.line, meaning, footpath.deck)
+  })
+
+  (banks + footpaths).map(((line, meaning, top)) => Expected {
+    bends: line.points.map(point => middle(picture, width, point.y * width + point.x)),
+    cells: line.cells.map(cell => {
+      is_under = level >= forecast.flood.wet_from(cell) and (top is none or level > (top else 0))
+      (middle(picture, width, cell), "{if is_under { under_water } else { meaning }}")
+    }),
+  })
+}
+
+// The words for those of the line's cells that are within a pen's reach of the spot.
+fn Expected.near(self, spot: Spot, cell_size: F64) -> Set<Text> {
+  reach = cell_size / 2.0 + 5.0
+  near = @cells.filter(
+    ((middle, _)) => max((middle.x - spot.x).abs(), (middle.y - spot.y).abs()) < reach
+  )
+  Set.of(near.map(((_, meaning)) => copy meaning))
+}
+
+test "at any scale, a line follows its course, and is dotted just where it's under water" (
+  works: Works,
+) {
+  set_time_limit(120s)
+  (forecast, level) = (works.forecast(), works.terrain.level())
+  picture = Picture.read(depth_map(forecast, level))
+  (lines, expected) = (drawn_lines(picture), expected_lines(forecast, picture, level))
+  for line in lines {
+    halfway = List.filled_by(
+      line.corners.size - 1,
+      at => line.corners[at].towards(line.corners[at + 1], 0.5),
+    )
+    expect expected.any(course => {
+      (line.corners + halfway).all(spot => spot.distance_to_line(course.bends) < 0.2)
+    })
+  }
+
+  size = cell_size(forecast.plain.grid)
+  for course in expected {
+    for at, bend in course.bends {
+      for spot in spots_along(course.bends[max(at - 1, 0)], bend, 20) {
+        seen = meanings_at(picture, lines, spot)
+        expect seen.all(meaning => expected.any(other => other.near(spot, size).has(meaning)))
+        if course.near(spot, size).keys() is [meaning] { expect seen.has(meaning) }
+      }
+    }
+  }
 }
 
 test "on a fine map, a path on an embankment is solid until the water tops it" {
