@@ -63,6 +63,8 @@ None.
   among other kinds of line. Elsewhere it's blank, and so is any line of just spaces and tabs that
   has a space.
 - A `#` that's followed by a tab doesn't start a comment, even if only tabs follow it.
+- A line on a map is solid or dotted by the cells that it runs through, and not by those beside it.
+  A path with just one wet cell has a dot there, even where it only touches that cell's corner.
 - If there are several titles, the last one counts.
 - A symbol that would overlap an earlier one is moved aside, by at most 120 pixels, with a line to its
   place. Houses come first, in order, and then refuges. One that finds no room goes under the others,

@@ -160,7 +160,7 @@ pub fn Grid.cells_along(self, line: [Point]) -> List<Int> {
 // an edge with the next, so that a path can be walked, and two lines can't cross without sharing a
 // cell. Where the line goes exactly through a corner, it takes the upper cell, whichever end it's
 // drawn from. So a path that follows part of an embankment stays on its crest.
-fn trace(from: Point, to: Point) -> List<Point> {
+pub fn trace(from: Point, to: Point) -> List<Point> {
   claim every place: Point { result.has(place) == passes_through(from, to, place) }
 
   (top, bottom) = if from.y <= to.y { (from, to) } else { (to, from) }

@@ -1,13 +1,14 @@
 // Draws a depth map as SVG.
 import markup
 import unicode
+import ./course { Course, Position }
 import ./crowding
 import ./flood { river_reaches }
 import ./gauge
 import ./grid { Grid, Point, number_of }
 import ./houses { Forecast, Outlook, is_true_at }
 import ./lettering { size_to_fit }
-import ./plain { Height, Line, Plain }
+import ./plain { Height, Line }
 import ./refuges { Marker }
 import ./rulers { Rulers }
 import ./shades { Band, Shade }
@@ -65,7 +66,7 @@ pub fn depth_map(forecast: Forecast, level: Height) -> Text {
     <text x="{map_left}" y="38" font-size="{heading_size}" font-weight="bold">{heading}</text>
     <text x="{map_left}" y="60" font-size="15">{summary(cells)} {house_summary(forecast.outlooks, level)}</text>
     <g transform="translate({map_left} {map_top})">
-    {landscape(plain, cells, level)}
+    {landscape(forecast, cells, level)}
     {numbers.draw()}
     {symbols.drawing}
     </g>
@@ -82,48 +83,52 @@ fn cell_size(grid: Grid) -> F64 {
   min(F64(map_width) / F64(grid.width), F64(map_height) / F64(grid.height))
 }
 
-fn center(grid: Grid, point: Point) -> crowding.Spot {
+fn spot_at(grid: Grid, position: Position) -> crowding.Spot {
   tenths = 10.0 * cell_size(grid)
   crowding.Spot {
-    x: ((F64(point.x) + 0.5) * tenths).round().to_int_clamped(0, 10 * map_width),
-    y: ((F64(point.y) + 0.5) * tenths).round().to_int_clamped(0, 10 * map_height),
+    x: ((position.x + 0.5) * tenths).round().to_int_clamped(0, 10 * map_width),
+    y: ((position.y + 0.5) * tenths).round().to_int_clamped(0, 10 * map_height),
   }
+}
+
+fn center(grid: Grid, point: Point) -> crowding.Spot {
+  spot_at(grid, Position { x: F64(point.x), y: F64(point.y) })
 }
 
 fn pixels(tenths: Int) -> Text { (F64(tenths) / 10.0).to_fixed(1) }
 
 fn coordinates(spot: crowding.Spot) -> Text { "{pixels(spot.x)},{pixels(spot.y)}" }
 
-fn landscape(plain: Plain, cells: [Shade], level: Height) -> Html {
-  grid = plain.grid
+fn landscape(forecast: Forecast, cells: [Shade], level: Height) -> Html {
+  (plain, flood, grid) = (forecast.plain, forecast.flood, forecast.plain.grid)
   var lines =
-    plain.banks.map(bank => stroke(grid, bank.line, :bank, is_raised: bank.crest >= level))
+    plain.banks.map(bank => stroke(grid, bank.line, :bank, cell => level < flood.wet_from(cell)))
   for footpath in plain.footpaths {
     lines.push(
       if footpath.deck is some(deck) {
-        stroke(grid, footpath.line, :boardwalk, is_raised: deck >= level)
+        stroke(grid, footpath.line, :boardwalk, cell => level < flood.covers_from(cell, deck))
       } else {
-        stroke(grid, footpath.line, :path, is_raised: false)
+        stroke(grid, footpath.line, :path, cell => level < flood.wet_from(cell))
       }
     )
   }
 
-  wet = paint(grid, cells, shade => if shade is :water(_) { "black" } else { none })
-  dry = paint(grid, cells, shade => if shade is :water(_) { none } else { "black" })
-  """
-    <clipPath id="wet">{wet}</clipPath>
-    <clipPath id="dry">{dry}</clipPath>
-    {paint(grid, cells, shade => "{shade.color()}")}{lines}
-    """
+  "{paint(grid, cells)}{lines}"
 }
 
-// A line that isn't raised above the river turns to dots where it crosses water.
-fn stroke(grid: Grid, line: Line, pen: Pen, is_raised: Bool) -> Html {
-  // The first point is repeated so that a line of one point shows as a dot.
-  corners = line.points.map(point => coordinates(center(grid, point)))
-  points = "{corners[0]} {corners.join(" ")}"
-  if is_raised { return pen.draw(points) }
-  "<g clip-path='url(#dry)'>{pen.draw(points)}</g><g clip-path='url(#wet)'>{dots(points)}</g>\n"
+// A line turns to dots where it's under water. That goes by the cells that it runs through, and not
+// by those that the pen spills onto.
+fn stroke(grid: Grid, line: Line, pen: Pen, is_dry: fn(Int) -> Bool) -> Html {
+  course = Course.of(grid, line)
+  runs = course.runs(is_dry).map(run => {
+    // A pen's round tip stops a pixel short of the next run.
+    width = if run.is_dry { pen.width } else { Pen.dot_rim.width }
+    corners = course.corners(run, clearance: (width / 2.0 + 1.0) / cell_size(grid))
+    points = corners.map(corner => coordinates(spot_at(grid, corner))).join(" ")
+    if run.is_dry { pen.draw(points) } else { dots(points) }
+  })
+
+  "{runs}"
 }
 
 // White dots with a dark rim show on every depth of water.
@@ -288,17 +293,13 @@ fn summary(cells: [Shade]) -> Text {
   "Water covers {wet.with_commas()} of {cells.size.with_noun("cell", "cells")}."
 }
 
-// Draws the cells that have a color, with one path for each color and a rectangle for each run of
-// cells in a row.
-fn paint(grid: Grid, cells: [Shade], color_of: fn(Shade) -> Text?) -> List<Html> {
+// Draws the cells, with one path for each color and a rectangle for each run of cells in a row.
+fn paint(grid: Grid, cells: [Shade]) -> List<Html> {
   var outlines = Map<Text, Text>()
   for y in 0..grid.height {
     var x = 0
-    for run in cells[y * grid.width..(y + 1) * grid.width].chunks_by(color_of) {
-      if color_of(run[0]) is some(color) {
-        outlines.get_or_insert(color, "").add("M{x} {y}h{run.size}v1h-{run.size}z")
-      }
-
+    for run in cells[y * grid.width..(y + 1) * grid.width].chunks_by(shade => shade) {
+      outlines.get_or_insert(run[0].color(), "").add("M{x} {y}h{run.size}v1h-{run.size}z")
       x += run.size
     }
   }

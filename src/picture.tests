@@ -29,9 +29,11 @@ test "a title can't break the picture" {
 
 test "a boardwalk or an embankment turns to dots once the river is above it" {
   text = "river 1,1\n{each("boardwalk", "bank")} 80 2,1 3,1\n0 0 0"
-  expect draw(text, 80).contains("points='420.0,140.0 420.0,140.0 700.0,140.0'")
-  expect not draw(text, 80).contains("url(#wet)")
-  expect draw(text, 81).contains("url(#wet)")
+  for (level, dashes) in [(80, "none"), (81, "0.1 7, 0.1 7")] {
+    lines = lines_on_map(Picture.read(draw(text, level)))
+    expect lines.map(line => line.get("stroke-dasharray")).join(", ") == dashes
+    expect lines.all(line => line.get("points") == "420.0,140.0 700.0,140.0")
+  }
 }
 
 test "each house is listed once, with what has happened to it" {
@@ -437,22 +439,21 @@ const under_water = "Any of those, under water"
 const line_meanings: List<Text> = ["Embankment", "Footpath", "Boardwalk or bridge", under_water]
 
 // A line on the map, with the key's words for it.
-data Drawn { shape: Shape, corners: List<Spot>, radius: F64, meaning: Text }
+data Drawn { corners: List<Spot>, radius: F64, meaning: Text }
 
 fn drawn_lines(picture: Picture) -> List<Drawn> {
   styles = line_meanings.map(meaning => picture.symbol_for(meaning).map(style))
   lines_on_map(picture).map(shape => {
     at = styles.find_where(pens => pens.has(style(shape))) else panic("a line isn't in the key")
     radius = shape.number("stroke-width") / 2.0
-    Drawn { shape, corners: shape.corners(), radius, meaning: line_meanings[at] }
+    Drawn { corners: shape.corners(), radius, meaning: line_meanings[at] }
   })
 }
 
 // What the lines over a spot mean, from the bottom up. Dots count all along their line.
-fn meanings_at(picture: Picture, lines: [Drawn], spot: Spot) -> List<Text> {
+fn meanings_at(lines: [Drawn], spot: Spot) -> List<Text> {
   var meanings = lines
     .filter(line => spot.distance_to_line(line.corners) < line.radius)
-    .filter(line => picture.shows(line.shape, spot))
     .map(line => copy line.meaning)
   meanings.dedup()
   meanings
@@ -467,7 +468,7 @@ fn spots_along(from: Spot, to: Spot, count: Int) -> List<Spot> {
 }
 
 type Work = path | boardwalk(Step) | bank(Step) | path_on_bank(Step)
-type Course = List<u8> where 1 <= it.size <= 4
+type Spots = List<u8> where 1 <= it.size <= 4
 
 // Each of the terrain's cells becomes a square of `zoom` cells, and the last is drawn out to
 // `width`.
@@ -479,8 +480,7 @@ table Scale | zoom: Size | width: Size {
   finest    | 6          | 1500
 }
 
-data Works { terrain: Terrain, scale: Scale, lines: List<(Work, Course)> }
-  where 1 <= lines.size <= 3
+data Works { terrain: Terrain, scale: Scale, lines: List<(Work, Spots)> } where 1 <= lines.size <= 3
 
 fn Works.place(self, spot: u8) -> Text {
   (point, zoom) = (@terrain.point(spot), @scale.zoom)
@@ -557,7 +557,7 @@ test "at any scale, a line follows its course, and is dotted just where it's und
   for course in expected {
     for at, bend in course.bends {
       for spot in spots_along(course.bends[max(at - 1, 0)], bend, 20) {
-        seen = meanings_at(picture, lines, spot)
+        seen = meanings_at(lines, spot)
         expect seen.all(meaning => expected.any(other => other.near(spot, size).has(meaning)))
         if course.near(spot, size).keys() is [meaning] { expect seen.has(meaning) }
       }
@@ -576,7 +576,7 @@ test "on a fine map, a path on an embankment is solid until the water tops it" {
     lines = drawn_lines(picture)
     from = middle(picture, 1500, (first - 1) * 1500 + 99)
     for spot in spots_along(from, middle(picture, 1500, (last - 1) * 1500 + 1399), 40) {
-      expect meanings_at(picture, lines, spot).join(", ")
+      expect meanings_at(lines, spot).join(", ")
         == if level <= 300 { "Embankment, Footpath" } else { under_water }
     }
   }
@@ -584,18 +584,30 @@ test "on a fine map, a path on an embankment is solid until the water tops it" {
 
 test "a path is dotted in the river, and solid behind a ridge" {
   picture = Picture.read(draw("river 1,1\npath 1,1 3,1\n0 300 0", 100))
-  for cell, dashes in ["0.1 7, 0.1 7", "none", "none"] {
-    seen = lines_on_map(picture).filter(line => picture.shows(line, middle(picture, 3, cell)))
-    expect seen.map(line => line.get("stroke-dasharray")).join(", ") == dashes
+  for cell, meaning in [under_water, "Footpath", "Footpath"] {
+    expect meanings_at(drawn_lines(picture), middle(picture, 3, cell)).join(", ") == meaning
   }
+}
+
+test "a path has a dot where just one of its cells is wet, however small that is" {
+  width = each(5, 300, 1500)
+  row = List.filled_by(width, x => if x == width / 2 { "0" } else { "90" }).join(" ")
+  picture = Picture.read(draw("river {width / 2 + 1},1\npath 1,1 {width},1\n{row}", 10))
+  expect meanings_at(drawn_lines(picture), middle(picture, width, width / 2)).join(", ")
+    == under_water
+}
+
+test "a path along a diagonal ridge has a dot at each corner where it needs a wet cell" {
+  course = each("1,1 2,2", "2,2 1,1")
+  picture = Picture.read(draw("river 2,1\npath {course}\n90 0\n90 90", 10))
+  corner = middle(picture, 2, 0).towards(middle(picture, 2, 3), 0.5)
+  expect meanings_at(drawn_lines(picture), corner).join(", ") == under_water
 }
 
 test "every line is drawn, over the ground and under the houses, with paths on top of banks" {
   lines = "path 1,1 2,1\nbank 50 1,1 2,1\nboardwalk 70 1,2 2,2\nbank 60 2,2\npath 1,1 1,2"
   picture = Picture.read(draw("river 1,1\n{lines}\nhouse 1,1 90 Ada\n0 0\n0 0", 0))
-  expect lines_on_map(picture)
-      .filter(line => picture.shows(line, middle(picture, 2, 0)))
-      .map(line => line.get("stroke"))
+  expect lines_on_map(picture).map(line => line.get("stroke"))
     == [Pen.bank, :bank, :path, :boardwalk, :path].map(pen => "{pen.color}")
 
   // The ground is layer 0, lines are 1 and houses are 2.

@@ -34,8 +34,6 @@ pub data Shape {
   words: Text = "",
   origin: Spot = Spot { x: 0.0, y: 0.0 },
   scale: F64 = 1.0,
-  clipped_to: Text? = none,  // This is a reference such as url(#wet).
-  part_of_clip: Text? = none,
 }
 
 pub fn Shape.get(self, name: Str) -> Text { @tag.get(name) else "" }
@@ -71,8 +69,6 @@ fn Shape.covers(self, spot: Spot) -> Bool {
 
 fn Shape.child(self, position: Int, tag: html.Tag) -> Shape {
   var child = Shape { ..self, tag, parent: position, words: "" }
-  if tag.get("clip-path") is some(clip) { child.clipped_to = "{clip}" }
-  if tag.name == "clippath" { child.part_of_clip = "url(#{child.get("id")})" }
   for step in (tag.get("transform") else "").split(')') {
     (name, some(arguments)) = step.trim().cut('(') else continue
     values = numbers(arguments)
@@ -117,17 +113,7 @@ pub fn Picture.all(self, name: Str) -> List<Shape> {
 
 // The colors of the cells at a spot, from the bottom layer up.
 pub fn Picture.colors_at(self, spot: Spot) -> List<Text> {
-  @shapes
-    .filter(shape => shape.is_cells() and shape.part_of_clip is none and shape.covers(spot))
-    .map(shape => shape.get("fill"))
-}
-
-// Whether the shape's clip lets it show at a spot.
-pub fn Picture.shows(self, shape: Shape, spot: Spot) -> Bool {
-  shape.clipped_to is none
-    or @shapes.any(
-      clip => clip.is_cells() and clip.part_of_clip == shape.clipped_to and clip.covers(spot)
-    )
+  @shapes.filter(shape => shape.is_cells() and shape.covers(spot)).map(shape => shape.get("fill"))
 }
 
 // The shapes that are grouped with this one, including itself.
