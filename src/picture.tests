@@ -582,6 +582,15 @@ test "on a fine map, a path on an embankment is solid until the water tops it" {
   }
 }
 
+test "a dry boardwalk is solid, whether a path along it comes before or after" {
+  lines = each("boardwalk 300 1,1 5,1\npath 1,1 5,1", "path 1,1 5,1\nboardwalk 300 1,1 5,1")
+  picture =
+    Picture.read(draw("river 1,1\n{lines}\nrefuge 5,1\nhouse 1,1 400 Weaver\n0 0 0 0 0", 200))
+  for spot in spots_along(middle(picture, 5, 0), middle(picture, 5, 4), 20) {
+    expect meanings_at(drawn_lines(picture), spot).last() == "Boardwalk or bridge"
+  }
+}
+
 test "a path is dotted in the river, and solid behind a ridge" {
   picture = Picture.read(draw("river 1,1\npath 1,1 3,1\n0 300 0", 100))
   for cell, meaning in [under_water, "Footpath", "Footpath"] {
