@@ -512,16 +512,21 @@ data Expected { bends: List<Spot>, cells: List<(Spot, Text)> }
 
 fn expected_lines(forecast: Forecast, picture: Picture, level: Int) -> List<Expected> {
   (plain, width) = (forecast.plain, forecast.plain.grid.width)
-  banks = plain.banks.map(bank => (copy bank.line, "Embankment", some(bank.crest)))
+
+  // The highest footpath in a cell counts, so a dry deck keeps all the others there solid.
+  decked = plain.footpaths
+    .filter(footpath => footpath.deck is some(deck) and level <= deck)
+    .flat_map(footpath => copy footpath.line.cells)
+  banks = plain.banks.map(bank => (copy bank.line, "Embankment", List<Int>()))
   footpaths = plain.footpaths.map(footpath => {
     meaning = if footpath.deck is none { "Footpath" } else { "Boardwalk or bridge" }
-    (copy footpath.line, meaning, footpath.deck)
+    (copy footpath.line, meaning, copy decked)
   })
 
-  (banks + footpaths).map(((line, meaning, top)) => Expected {
+  (banks + footpaths).map(((line, meaning, raised)) => Expected {
     bends: line.points.map(point => middle(picture, width, point.y * width + point.x)),
     cells: line.cells.map(cell => {
-      is_under = level >= forecast.flood.wet_from(cell) and (top is none or level > (top else 0))
+      is_under = level >= forecast.flood.wet_from(cell) and not raised.has(cell)
       (middle(picture, width, cell), "{if is_under { under_water } else { meaning }}")
     }),
   })
@@ -564,6 +569,28 @@ test "at any scale, a line follows its course, and is dotted just where it's und
     }
   }
 }
+
+test "nothing covers a dry footpath but another, and the order of the lines doesn't show" (
+  works: Works,
+) {
+  set_time_limit(120s)
+  (forecast, level) = (works.forecast(), works.terrain.level())
+  picture = Picture.read(depth_map(forecast, level))
+  reversed =
+    Picture.read(depth_map(Works { ..works, lines: works.lines.reversed() }.forecast(), level))
+  (lines, reversed_lines) = (drawn_lines(picture), drawn_lines(reversed))
+  for course in expected_lines(forecast, picture, level) {
+    for at, bend in course.bends {
+      for spot in spots_along(course.bends[max(at - 1, 0)], bend, 20) {
+        seen = meanings_at(lines, spot)
+        expect seen.last() == meanings_at(reversed_lines, spot).last()
+        expect seen.any(is_dry_way) == (seen.last() is some(top) and is_dry_way(top))
+      }
+    }
+  }
+}
+
+fn is_dry_way(meaning: Text) -> Bool { meaning == "Footpath" or meaning == "Boardwalk or bridge" }
 
 test "on a fine map, a path on an embankment is solid until the water tops it" {
   (rows, first, last) = each((3, 2, 2), (40, 2, 39))
