@@ -24,7 +24,7 @@ None.
 13. Stilts hold back no water: every cell gets wet at the same level with a refuge's floor as
     without it.
 14. A row with a spreadsheet's error in it is never skipped in silence.
-15. A map never shows a lost refuge as safe.
+15. A map never shows a lost refuge as safe, or a dry footpath as under water.
 
 ## Other rules
 - Paths lead to a refuge: a house has its path while someone can walk dry, along footpaths, to one.
@@ -65,6 +65,7 @@ None.
 - A `#` that's followed by a tab doesn't start a comment, even if only tabs follow it.
 - A line on a map is solid or dotted by the cells that it runs through, and not by those beside it.
   A path with just one wet cell has a dot there, even where it only touches that cell's corner.
+- In a cell that has a dry deck, every footpath is drawn solid. A boardwalk is drawn over a path.
 - If there are several titles, the last one counts.
 - A symbol that would overlap an earlier one is moved aside, by at most 120 pixels, with a line to its
   place. Houses come first, in order, and then refuges. One that finds no room goes under the others,

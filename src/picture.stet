@@ -12,7 +12,7 @@ import ./plain { Height, Line }
 import ./refuges { Marker }
 import ./rulers { Rulers }
 import ./shades { Band, Shade }
-import ./walking { can_walk }
+import ./walking { can_walk, footpaths_wet_from }
 
 // The page's layout, in pixels. The map is scaled to fit its box, and the key is to its right.
 const page_width = 1290
@@ -101,34 +101,48 @@ fn coordinates(spot: crowding.Spot) -> Text { "{pixels(spot.x)},{pixels(spot.y)}
 
 fn landscape(forecast: Forecast, cells: [Shade], level: Height) -> Html {
   (plain, flood, grid) = (forecast.plain, forecast.flood, forecast.plain.grid)
-  var lines =
-    plain.banks.map(bank => stroke(grid, bank.line, :bank, cell => level < flood.wet_from(cell)))
-  for footpath in plain.footpaths {
-    lines.push(
-      if footpath.deck is some(deck) {
-        stroke(grid, footpath.line, :boardwalk, cell => level < flood.covers_from(cell, deck))
-      } else {
-        stroke(grid, footpath.line, :path, cell => level < flood.wet_from(cell))
-      }
-    )
-  }
+  banks = plain.banks.flat_map(bank => {
+    strokes(grid, bank.line, :bank, cell => level < flood.wet_from(cell))
+  })
 
-  "{paint(grid, cells)}{lines}"
+  // The highest footpath in a cell counts for all of them, as it does for walkers.
+  wet_from = footpaths_wet_from(flood, plain.footpaths)
+  footpaths = plain.footpaths.flat_map(footpath => {
+    pen = if footpath.deck is none { Pen.path } else { Pen.boardwalk }
+    strokes(
+      grid,
+      footpath.line,
+      pen,
+      cell => level < (wet_from[cell] else panic("it has a footpath")),
+    )
+  })
+
+  "{paint(grid, cells)}{stack(banks)}{stack(footpaths)}"
 }
+
+// A part of a line, which has no pen if it's under water.
+data Stroke { pen: Pen?, points: Text }
 
 // A line turns to dots where it's under water. That goes by the cells that it runs through, and not
 // by those that the pen spills onto.
-fn stroke(grid: Grid, line: Line, pen: Pen, is_dry: fn(Int) -> Bool) -> Html {
+fn strokes(grid: Grid, line: Line, pen: Pen, is_dry: fn(Int) -> Bool) -> List<Stroke> {
   course = Course.of(grid, line)
-  runs = course.runs(is_dry).map(run => {
+  course.runs(is_dry).map(run => {
     // A pen's round tip stops a pixel short of the next run.
     width = if run.is_dry { pen.width } else { Pen.dot_rim.width }
     corners = course.corners(run, clearance: (width / 2.0 + 1.0) / cell_size(grid))
-    points = corners.map(corner => coordinates(spot_at(grid, corner))).join(" ")
-    if run.is_dry { pen.draw(points) } else { dots(points) }
+    Stroke {
+      pen: if run.is_dry { pen } else { none },
+      points: corners.map(corner => coordinates(spot_at(grid, corner))).join(" "),
+    }
   })
+}
 
-  "{runs}"
+// Dots go under all that's dry, and a path goes under a boardwalk, whatever the survey's order.
+fn stack(parts: [Stroke]) -> List<Html> {
+  parts
+    .sorted_by(part => (part.pen is not none, part.pen == :boardwalk))
+    .map(part => if part.pen is some(pen) { pen.draw(part.points) } else { dots(part.points) })
 }
 
 // White dots with a dark rim show on every depth of water.

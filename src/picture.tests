@@ -644,7 +644,7 @@ test "every line is drawn, over the ground and under the houses, with paths on t
   lines = "path 1,1 2,1\nbank 50 1,1 2,1\nboardwalk 70 1,2 2,2\nbank 60 2,2\npath 1,1 1,2"
   picture = Picture.read(draw("river 1,1\n{lines}\nhouse 1,1 90 Ada\n0 0\n0 0", 0))
   expect lines_on_map(picture).map(line => line.get("stroke"))
-    == [Pen.bank, :bank, :path, :boardwalk, :path].map(pen => "{pen.color}")
+    == [Pen.bank, :bank, :path, :path, :boardwalk].map(pen => "{pen.color}")
 
   // The ground is layer 0, lines are 1 and houses are 2.
   layers = picture.shapes.filter(is_on_map).filter_map(shape => {

@@ -76,7 +76,7 @@ pub fn wet_underfoot_from(flood: Flood, plain: Plain) -> List<Int?> {
 }
 
 // For each cell, the lowest level at which all of its footpaths are wet, or none if it has none.
-fn footpaths_wet_from(flood: Flood, footpaths: [Footpath]) -> List<Int?> {
+pub fn footpaths_wet_from(flood: Flood, footpaths: [Footpath]) -> List<Int?> {
   claim result.size == flood.surface.size
   claim every cell, mark in result { (mark is not none) == is_paved(footpaths, cell) }
   claim every mark in result {
