@@ -55,16 +55,43 @@ pub fn Shape.corners(self) -> List<Spot> {
 
 pub fn Shape.is_cells(self) -> Bool { @get("shape-rendering") == "crispEdges" }
 
-// Whether a path of cells, whose pieces are like M3 0h2v1h-2z, covers the spot.
-fn Shape.covers(self, spot: Spot) -> Bool {
-  @get("d").split('M').list()[1..].any(piece => {
+data Box { low: Spot, high: Spot }
+
+fn Box.meets(self, other: Box) -> Bool {
+  @low.x <= other.high.x and other.low.x < @high.x and @low.y <= other.high.y and other.low.y < @high.y
+}
+
+fn Box.has(self, spot: Spot) -> Bool { @meets(Box { low: spot, high: spot }) }
+
+// The rectangles in a path of cells, whose pieces are like M3 0h2v1h-2z.
+fn Shape.boxes(self) -> List<Box> {
+  @get("d").split('M').list()[1..].map(piece => {
     [x, y, width, height, back] = numbers(
       piece.replace("h", " ").replace("v", " ").trim_suffix("z")
     ) else panic("not a rectangle: {piece}")
     if back != -width { panic("not a rectangle: {piece}") }
-    (low, high) = (@on_page(x, y), @on_page(x + width, y + height))
-    low.x < spot.x < high.x and low.y < spot.y < high.y
+    Box { low: @on_page(x, y), high: @on_page(x + width, y + height) }
   })
+}
+
+// Where a polyline's pen touches the page, which is its whole course or each of its dots.
+fn Shape.dabs(self) -> List<List<Spot>> {
+  corners = @corners()
+  if @get("stroke-linecap") != "round" { panic("an unknown tip") }
+  if @get("stroke-dasharray") == "none" { return [corners] }
+  period = numbers(@get("stroke-dasharray")).sum()
+  var dots: List<List<Spot>> = [[corners[0]]], next = period
+  for at in 1..corners.size {
+    length = corners[at - 1].distance_to(corners[at])
+    while next <= length {
+      dots.push([corners[at - 1].towards(corners[at], next / length)])
+      next += period
+    }
+
+    next -= length
+  }
+
+  dots
 }
 
 fn Shape.child(self, position: Int, tag: html.Tag) -> Shape {
@@ -113,7 +140,7 @@ pub fn Picture.all(self, name: Str) -> List<Shape> {
 
 // The colors of the cells at a spot, from the bottom layer up.
 pub fn Picture.colors_at(self, spot: Spot) -> List<Text> {
-  @shapes.filter(shape => shape.is_cells() and shape.covers(spot)).map(shape => shape.get("fill"))
+  @shapes.filter(shape => shape.is_cells() and shape.boxes().any(box => box.has(spot))).map(shape => shape.get("fill"))
 }
 
 // The shapes that are grouped with this one, including itself.
@@ -125,4 +152,43 @@ pub fn Picture.group_of(self, member: Shape) -> List<Shape> {
 pub fn Picture.symbol_for(self, words: Str) -> List<Shape> {
   [label] = @all("text").filter(text => text.words == words) else panic("not one label: {words}")
   @group_of(label).filter(shape => shape.words != words)
+}
+
+type Ink = fill(Box) | pen(corners: List<Spot>, radius: F64)
+
+// The cells and lines in a part of the picture, with their colors, from the bottom layer up.
+pub type View { inks: List<(Ink, Text)> }
+
+pub fn Picture.view(self, middle: Spot, reach: F64) -> View {
+  window = Box {
+    low: Spot { x: middle.x - reach, y: middle.y - reach },
+    high: Spot { x: middle.x + reach, y: middle.y + reach },
+  }
+
+  var inks = List<(Ink, Text)>()
+  for shape in @shapes {
+    if shape.is_cells() {
+      for box in shape.boxes() {
+        if box.meets(window) { inks.push((:fill(box), shape.get("fill"))) }
+      }
+    } else if shape.tag.name == "polyline" {
+      radius = shape.number("stroke-width") / 2.0
+      for dab in shape.dabs() {
+        if middle.distance_to_line(dab) < 2.0 * reach + radius {
+          inks.push((:pen(dab, radius), shape.get("stroke")))
+        }
+      }
+    }
+  }
+
+  View { inks }
+}
+
+// The color that's on top, or "" if nothing is drawn there.
+pub fn View.color_at(self, spot: Spot) -> Str {
+  top = @inks.last_where(((ink, _)) => match ink {
+    :fill(box) => box.has(spot)
+    :pen(corners, radius) => spot.distance_to_line(corners) < radius
+  }) else return ""
+  top.1
 }
