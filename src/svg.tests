@@ -58,7 +58,10 @@ pub fn Shape.is_cells(self) -> Bool { @get("shape-rendering") == "crispEdges" }
 data Box { low: Spot, high: Spot }
 
 fn Box.meets(self, other: Box) -> Bool {
-  @low.x <= other.high.x and other.low.x < @high.x and @low.y <= other.high.y and other.low.y < @high.y
+  @low.x <= other.high.x
+    and other.low.x < @high.x
+    and @low.y <= other.high.y
+    and other.low.y < @high.y
 }
 
 fn Box.has(self, spot: Spot) -> Bool { @meets(Box { low: spot, high: spot }) }
@@ -140,7 +143,9 @@ pub fn Picture.all(self, name: Str) -> List<Shape> {
 
 // The colors of the cells at a spot, from the bottom layer up.
 pub fn Picture.colors_at(self, spot: Spot) -> List<Text> {
-  @shapes.filter(shape => shape.is_cells() and shape.boxes().any(box => box.has(spot))).map(shape => shape.get("fill"))
+  @shapes
+    .filter(shape => shape.is_cells() and shape.boxes().any(box => box.has(spot)))
+    .map(shape => shape.get("fill"))
 }
 
 // The shapes that are grouped with this one, including itself.
@@ -190,5 +195,6 @@ pub fn View.color_at(self, spot: Spot) -> Str {
     :fill(box) => box.has(spot)
     :pen(corners, radius) => spot.distance_to_line(corners) < radius
   }) else return ""
+
   top.1
 }
