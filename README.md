@@ -25,6 +25,11 @@ A refuge's mark is green while it holds. From the level at which `gauge` says th
 dark red and crossed out, and the key gains "Refuge lost". Refuge cells that share edges share one
 mark if they're all lost or all holding, and that's on the first of them in reading order.
 
+A gap or a drowned sill in an embankment shows as a break with water in it, even if it's just one
+cell, on maps of up to 840 by 560 cells. On a larger map it may be hidden. A house, a refuge or a
+footpath in the gap is drawn over it. A footpath is dotted just where it's under water, and where
+several overlap, the highest counts.
+
 ## The survey
 A survey is a text file, whose lines may come in any order:
 

@@ -4,6 +4,7 @@ import unicode
 import ./course { Course, Position }
 import ./crowding
 import ./flood { river_reaches }
+import ./gaps
 import ./gauge
 import ./grid { Grid, Point, number_of }
 import ./houses { Forecast, Outlook, is_true_at }
@@ -32,6 +33,7 @@ const max_name_chars = 28
 // The room for the words beside a symbol, in the list of houses.
 const label_width = list_column_width - 40
 
+const page_color = "#fcfaf4"
 pub const loss_ink = "#7a1030"
 
 // How each kind of line is drawn. The width and dashes are in pixels.
@@ -62,7 +64,7 @@ pub fn depth_map(forecast: Forecast, level: Height) -> Text {
   page: Html = """
     <svg xmlns="http://www.w3.org/2000/svg" width="{page_width}" height="{page_height}" viewBox="0 0 {page_width} {page_height}" font-family="sans-serif" font-size="13" fill="#25313b">
     <title>{heading}</title>
-    <rect width="100%" height="100%" fill="#fcfaf4"/>
+    <rect width="100%" height="100%" fill="{page_color}"/>
     <text x="{map_left}" y="38" font-size="{heading_size}" font-weight="bold">{heading}</text>
     <text x="{map_left}" y="60" font-size="15">{summary(cells)} {house_summary(forecast.outlooks, level)}</text>
     <g transform="translate({map_left} {map_top})">
@@ -117,7 +119,9 @@ fn landscape(forecast: Forecast, cells: [Shade], level: Height) -> Html {
     )
   })
 
-  "{paint(grid, cells)}{stack(banks)}{stack(footpaths)}"
+  // The embankments' pen may be wider than a gap, so the ground there is painted again on top.
+  hidden = gaps.find(flood, plain.banks, level, cell_size(grid), Pen.bank.width)
+  "{paint_all(grid, cells)}{stack(banks)}{repaint(grid, cells, hidden)}{stack(footpaths)}"
 }
 
 // A part of a line, which has no pen if it's under water.
@@ -307,17 +311,35 @@ fn summary(cells: [Shade]) -> Text {
   "Water covers {wet.with_commas()} of {cells.size.with_noun("cell", "cells")}."
 }
 
-// Draws the cells, with one path for each color and a rectangle for each run of cells in a row.
-fn paint(grid: Grid, cells: [Shade]) -> List<Html> {
+// Draws the cells, with a rectangle for each run of cells in a row.
+fn paint_all(grid: Grid, cells: [Shade]) -> List<Html> {
   var outlines = Map<Text, Text>()
   for y in 0..grid.height {
     var x = 0
     for run in cells[y * grid.width..(y + 1) * grid.width].chunks_by(shade => shade) {
-      outlines.get_or_insert(run[0].color(), "").add("M{x} {y}h{run.size}v1h-{run.size}z")
+      outlines.get_or_insert(run[0].color(), "").add(rectangle(x, y, run.size))
       x += run.size
     }
   }
 
+  paint(grid, outlines)
+}
+
+// Draws these cells again, or the bare page for any that are off the map.
+fn repaint(grid: Grid, cells: [Shade], places: [Point]) -> List<Html> {
+  var outlines = Map<Text, Text>()
+  for place in places {
+    color = if grid.has(place) { cells[grid.cell_at(place)].color() } else { page_color }
+    outlines.get_or_insert(color, "").add(rectangle(place.x, place.y, 1))
+  }
+
+  paint(grid, outlines)
+}
+
+fn rectangle(x: Int, y: Int, width: Int) -> Text { "M{x} {y}h{width}v1h-{width}z" }
+
+// Draws one path for each color.
+fn paint(grid: Grid, outlines: Map<Text, Text>) -> List<Html> {
   var paths = List<Html>()
   for color, outline in outlines {
     paths.push(
