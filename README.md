@@ -197,6 +197,9 @@ never stops with an internal error.
   fonts, to see that none leaves the page or runs into another.
   Other tests check that each column's and row's number is in its place, clear of the houses and
   their list, and that a refuge's stilts draw no boardwalk.
+  The refuges' marks are compared with a slow model. Lines are checked on maps of up to 1,500
+  columns, in either order, and gaps and sills at many angles on maps of up to 840. Another script
+  looks at Chromium's pixels for breaks in embankments, and for dots on dry footpaths.
 - **The gauge's marks.** All that `gauge` prints for generated villages is compared with a slow
   model. That includes the sudden floods, that no lost refuge is left out, the order of events and
   places, and that a flooded dead end is never blamed for a cut.
