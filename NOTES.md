@@ -66,9 +66,9 @@ None.
 - A line on a map is solid or dotted by the cells that it runs through, and not by those beside it.
   A path with just one wet cell has a dot there, even where it only touches that cell's corner.
 - In a cell that has a dry deck, every footpath is drawn solid. A boardwalk is drawn over a path.
-- An embankment's pen never closes a way between embankments, wet or dry, or a wet one between its
-  end and the land or the map's edge. There it's thinned for a few pixels, down to its own cells. A
-  pocket that the pen would fill is still hidden. This stops where a cell is under a quarter of a pixel.
+- An embankment is drawn thinner beside a narrow gap, down to its own cells. That goes for any gap
+  between embankments, wet or dry, and for a wet one between an end and the land or the map's edge.
+  It doesn't go for a pocket that's only a few pixels deep, or for cells under a quarter of a pixel.
 - If there are several titles, the last one counts.
 - A symbol that would overlap an earlier one is moved aside, by at most 120 pixels, with a line to its
   place. Houses come first, in order, and then refuges. One that finds no room goes under the others,

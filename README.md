@@ -76,8 +76,8 @@ such line is refused, even `#note`, so a row that starts with `#N/A` or `###` is
 
 Every cell needs a height, so a line of nothing but tabs between two rows is refused as a row that
 wasn't measured. In a sheet that's saved with tabs, an empty top or bottom row can't be noticed,
-since it looks like a blank line. A row of only spaces and tabs, with a space in it, still passes for
-a blank line too, wherever it is. So check for those yourself.
+since it looks like a blank line. A row of only spaces and tabs, with a space in it, still passes
+for a blank line too, wherever it is. So check for those yourself.
 
 The floor of a house or a refuge can't be under the ground, or under the crest of an embankment that
 covers its cell, since the survey couldn't say which side it's on. That includes the extra cells
@@ -177,8 +177,8 @@ never stops with an internal error.
   when that's so, and is otherwise land. Higher land never gets a lower tint.
 - A house is marked "wet floor" exactly when its floor is wet. Otherwise its mark truly says whether
   it has a dry path.
-- A refuge's mark is for a cell that is a refuge, and says "lost" exactly when that cell is under
-  water, floor and all. That every stretch of refuges gets a mark is only tested.
+- Only a refuge is chosen for a refuge's mark, and it's called lost exactly when its footpaths and
+  any floor are all under water. That no stretch of refuges goes without a mark is only tested.
 - Houses and refuges that find room on the map don't overlap each other. In a dense crowd some find
   none, and may be hidden. That a small crowd finds room is only tested.
 - The gauge beside a map takes in zero and the river's level, and reaches above every house's floor
