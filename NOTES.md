@@ -20,64 +20,61 @@ None.
     `gauge`, at that same mark.
 11. Every place where a path is cut goes under at that very mark, and every way that the house had a
     centimeter lower passes through one of them.
-12. For a survey that gives no refuge a floor, every list is what the footpaths alone make it.
-13. Stilts hold back no water: every cell gets wet at the same level with a refuge's floor as
+12. Stilts hold back no water: every cell gets wet at the same level with a refuge's floor as
     without it.
-14. A row with a spreadsheet's error in it is never skipped in silence.
-15. A map never shows a lost refuge as safe, or a dry footpath as under water.
+13. A row with a spreadsheet's error in it is never skipped in silence.
+14. A map never shows a lost refuge as safe, or a dry footpath as under water.
 
 ## Other rules
-- Paths lead to a refuge: a house has its path while someone can walk dry, along footpaths, to one.
-- The water is level over the whole map, and every height is measured from the gauge's zero. That
-  includes floors: a floor's height isn't the length of its stilts.
-- Water that's level with something isn't over it. A bank of 300 cm holds at 300 and is topped at
-  301, and the same goes for ground, boardwalks and floors.
-- Water and walkers move between cells that share an edge, never across a corner or off the map. For
-  a footpath that errs early, which is the safe side.
-- A line covers each cell that it passes through. At an exact corner it also takes the upper of the
-  two cells beside it, so a diagonal is a staircase.
+**Water, footpaths and refuges**
+- The water is level over the whole map. Water that's level with something isn't over it, so a bank
+  of 300 cm holds at 300 and is topped at 301. The same goes for ground, decks and floors.
+- Water and walkers move between cells that share an edge, never across a corner or off the map.
 - The river's course is a source along its whole length, and isn't dug into the ground. An
   embankment across it doesn't dam it.
 - An embankment never lowers the ground. Where embankments or footpaths overlap, the highest counts.
 - Footpaths join wherever their cells share an edge, whatever their heights.
-- If no refuge is named, all the cells that tie for last in a network are refuges.
-- A refuge, named or not, counts until its own footpath is under water, and its floor too if it has
-  one. So a deck or stilts keep it open, whichever is higher.
-- A refuge holds until the water reaches it, as a house's floor does. So it isn't lost while an
-  embankment or a ridge keeps the water away, even if the river is above its floor.
-- A refuge's floor that's under the ground, or under an embankment in its cell, is refused, even if
-  another line gives the place a higher floor.
-- For walkers and for cuts, the cell of a refuge on stilts is dry for as long as the refuge counts.
-- If a refuge is given several floors, the highest counts. A line with no floor takes nothing away.
-- A refuge isn't a house, so its floor isn't listed or counted among the wet floors.
-- The maps draw nothing for a refuge's stilts, and their gauge needn't reach its floor.
-- A survey is refused if two houses have the same name (ignoring case), a refuge isn't on a footpath,
-  or a place is off the map.
-- The message for a floor under several embankments gives the highest crest. If the floor is under
-  the ground too, that's reported first. A house under a crest is reported before a refuge.
-- A line of a survey ends at any of Unicode's line breaks: LF, CR LF, CR, a vertical tab, a form
-  feed, U+0085, U+2028 or U+2029.
+- A refuge, named or guessed, is lost once the water has reached its cell and is over every footpath
+  there, and over the highest floor that any line gives it. Until then its cell is dry for walkers
+  and for cuts, even if the river is above its floor and only a bank or a ridge keeps it away.
+- A refuge isn't a house, so its floor isn't listed or counted among the wet floors. The maps draw
+  nothing for its stilts, and their gauge needn't reach its floor.
+
+**Reading a survey**
+- A line ends at any of Unicode's line breaks: LF, CR LF, CR, a vertical tab, a form feed, U+0085,
+  U+2028 or U+2029.
 - A row is refused if it has an empty cell before a comma, or before a tab if no spaces separate its
   heights. Tabs at the end of a row are ignored.
 - A line of nothing but tabs is refused anywhere between the first and last rows of heights, even
-  among other kinds of line. Elsewhere it's blank, and so is any line of just spaces and tabs that
-  has a space.
-- A `#` that's followed by a tab doesn't start a comment, even if only tabs follow it.
-- A line on a map is solid or dotted by the cells that it runs through, and not by those beside it.
-  A path with just one wet cell has a dot there, even where it only touches that cell's corner.
+  among other kinds of line.
+- Heights and levels have to be within 10,000 km of the gauge's zero.
+- A survey is refused if two houses have the same name, ignoring case.
+- If there are several titles, the last one counts.
+- A refuge's floor that's too low is refused even if another line gives the place a higher one.
+- Only one mistake is reported. The checks go in this order, each from the top of the file: the `#`
+  lines, the rows of heights, the other lines but for those that start with `refuge`, then those,
+  that there's a river, the houses under a crest, and the refuges under a crest. A floor under the
+  ground is found with the rest of its line. The message for a crest gives the highest one.
+
+**Maps**
+- A line is solid or dotted by the cells that it runs through, and not by those beside it. A path
+  with just one wet cell has a dot there, even where it only touches that cell's corner.
 - In a cell that has a dry deck, every footpath is drawn solid. A boardwalk is drawn over a path.
 - An embankment is drawn thinner beside a narrow gap, down to its own cells. That goes for any gap
   between embankments, wet or dry, and for a wet one between an end and the land or the map's edge.
   It doesn't go for a pocket that's only a few pixels deep, or for cells under a quarter of a pixel.
-- If there are several titles, the last one counts.
-- A symbol that would overlap an earlier one is moved aside, by at most 120 pixels, with a line to its
-  place. Houses come first, in order, and then refuges. One that finds no room goes under the others,
-  except that a green mark never covers a lost refuge.
-- Heights and levels have to be within 10,000 km of the gauge's zero.
-- Houses are numbered and listed in the survey's order. Under a map, a name is cut to 28 characters.
-- A heading, a name or a number that might not fit its place on the map is written smaller.
+- A symbol is moved aside by at most 120 pixels. Houses are placed first, in order, and then refuges.
+  One that finds no room goes under the others, except that a green one never covers a lost refuge.
+- Houses are numbered in the survey's order. Under a map, a name is cut to 28 characters.
+- A heading, a name or a number that might not fit its place is written smaller.
+- Columns and rows are numbered at the multiples of 1, 2 or 5 times a power of ten. A side that's
+  shorter than one step has just the number 1.
+- Those numbers stand beyond any symbol that was moved off the plain, on longer ticks. They leave a
+  clear gap above the list of houses, and the key moves a little to the right if they need the room.
 - `maps` makes its folder if it's missing, and replaces an earlier map of the same level. If a map
   would replace the survey itself, it saves none.
+
+**The gauge's list and poster**
 - `gauge` writes its numbers without commas, and a house's name as `houses` does.
 - `gauge --out` saves the poster before it prints, so it prints nothing if that can't be saved.
 - The poster's gauge runs between round numbers around its marks, and needn't take in zero. With no
@@ -85,8 +82,3 @@ None.
 - The poster never cuts or shrinks a name or a title: the page widens. Houses with no path are named
   under the gauge.
 - On the poster, a lost refuge is dark red and crossed out. Nothing there has a safe refuge's green.
-- A map's columns are numbered along its bottom edge and its rows along its right, at the multiples
-  of 1, 2 or 5 times a power of ten. A side that's shorter than one step has just the number 1.
-- Those numbers stand beyond any symbol that was moved off the plain, on longer ticks.
-- There's a clear gap between the columns' numbers and the list of houses.
-- The key moves a little to the right if the rows' numbers need the room.
