@@ -98,6 +98,16 @@ test "maps never saves over the survey" with scenarios {
   })
 }
 
+test "maps saves no map at all if a later one would replace the survey" with scenarios {
+  with_tool(() => {
+    write_file("depth-200.svg", "river 1,1\n0 50 150\n")
+    result = run_command("maps depth-200.svg 100 200 --out .")
+    expect result.exit_code == 3 and result.stdout == "" and result.stderr.contains("replace")
+    expect read_file("depth-200.svg") == "river 1,1\n0 50 150\n"
+    expect read_file("depth-100.svg") is none
+  })
+}
+
 test "maps needs levels in whole centimeters, and a folder that it can write" with scenarios {
   with_tool(() => {
     expect run_command("maps village.txt {each("", "2.5", "1000000001")} --out maps").exit_code == 2
@@ -250,6 +260,59 @@ test "a path along a diagonal ridge is lost early, unless that's an embankment" 
   with_tool(() => {
     expect houses_of(ridge) == ["1 Ridge house 400 301 1 401"]
     expect houses_of("bank 300 1,1 3,3\n" + ridge) == ["1 Ridge house 400 301 301 401"]
+  })
+}
+
+test "a diagonal ditch carries no water, unless it's drawn as a river" with scenarios {
+  (ditch, rows) = each(
+    ("", "  1  301  301\n301  301  301\n301  301  301\n"),
+    ("river 1,1 3,3\n", "  1  301  301\n301   11  301\n301  301   21\n"),
+  )
+  with_tool(() => {
+    write_file("s.txt", "river 1,1\n{ditch}0 300 300\n300 10 300\n300 300 20\n")
+    expect run_command("levels s.txt") == CommandResult {
+      stdout: "# The lowest river level, in cm on the gauge, at which water reaches each cell.\n"
+        + "# The whole map is under water from 301 cm.\n{rows}",
+    }
+  })
+}
+
+test "the river is a source even inside a ring of embankment" with scenarios {
+  text = """
+    river 1,3 3,3
+    bank 300 2,1 5,1 5,5 2,5 2,1
+    house 4,2 120 Rice barn
+    house 6,3 120 Beyond the ring
+    """
+  with_tool(() => {
+    expect houses_of(text + "\n9 9 9 9 9 9".repeat(5))
+      == ["1 Rice barn 120 10 no path 121", "2 Beyond the ring 120 301 no path 301"]
+  })
+}
+
+test "of two mistakes, a floor under the ground comes before one under a crest" with scenarios {
+  with_tool(() => {
+    write_file(
+      "s.txt",
+      "river 1,1\nhouse 2,1 250 Weaver\nbank 300 2,1\npath 2,1 3,1\nrefuge 3,1 90\n0 50 100\n",
+    )
+
+    result = run_command("houses s.txt")
+    expect result.exit_code == 1 and result.stdout == ""
+    expect result.stderr.starts_with("floodwater: s.txt:5: the floor at 90 is under the ground")
+  })
+}
+
+test "under a crest, a house is reported before a refuge on an earlier line" with scenarios {
+  with_tool(() => {
+    write_file(
+      "s.txt",
+      "river 1,1\nrefuge 2,1 250\npath 2,1 3,1\nhouse 3,1 280 Weaver\nbank 300 2,1 3,1\n0 50 100\n",
+    )
+
+    result = run_command("houses s.txt")
+    expect result.exit_code == 1 and result.stdout == ""
+    expect result.stderr.starts_with("floodwater: s.txt:4: the floor at 280 is under the embank")
   })
 }
 
@@ -457,6 +520,43 @@ test "gauge cuts a path at its refuge, if that's what goes under" with scenarios
       "  Path lost: Duck keeper, cut at 5,1",
       "361 cm: wet cells 5, houses with no dry path 1, wet floors 1",
       "  Floor wet: Duck keeper",
+    ])
+  })
+}
+
+test "a crest or a deck that's under the ground raises nothing" with scenarios {
+  text = """
+    river 1,1
+    bank 150 2,1
+    boardwalk 120 2,1 4,1
+    refuge 4,1
+    house 3,1 260 Potter
+    0 200 180 400
+    """
+  with_tool(() => {
+    expect_marks(text, [
+      "201 cm: wet cells 3, houses with no dry path 1, wet floors 0",
+      "  Water beneath: Potter",
+      "  Path lost: Potter, cut at 3,1",
+      "261 cm: wet cells 3, houses with no dry path 1, wet floors 1",
+      "  Floor wet: Potter",
+      "401 cm: wet cells 4, houses with no dry path 1, wet floors 1",
+      "  Refuge lost: 4,1",
+    ])
+  })
+}
+
+test "gauge names three of the refuges that it guessed from a spreadsheet's file" with scenarios {
+  text = "\u{feff}-30,-30,-30,-30,-30,-30,-30\r\n120,40,120,40,120,40,120\r\n"
+    + "river 1,1\r\npath 1,2 7,2\r\nhouse 4,2 120 Net mender\r\n"
+  with_tool(() => {
+    expect_marks(text, [
+      "41 cm: wet cells 10, houses with no dry path 1, wet floors 0",
+      "  Water beneath: Net mender",
+      "  Path lost: Net mender, cut at 4,2",
+      "121 cm: wet cells 14, houses with no dry path 1, wet floors 1",
+      "  Refuge lost: 1,2 3,2 5,2 and 1 more",
+      "  Floor wet: Net mender",
     ])
   })
 }

@@ -103,6 +103,25 @@ test "a refuge's floor can't be under an embankment, which may be written after 
       + "move the refuge off the embankment, or measure its floor from the gauge's zero"
 }
 
+test "of two mistakes, the same one is reported whichever is written first" {
+  // Each of these is reported before all that follow it.
+  mistakes = ["#note", "7 8", "dike 5 1,1", "refuges 1,1", "house 1,1 8 Ada", "refuge 1,1 8"]
+  good = small + "bank 9 1,1\npath 1,1\n"
+  for at, first in mistakes {
+    for second in mistakes[at + 1..] {
+      expect complaint("{good}{first}\n{second}").starts_with("6: ")
+      expect complaint("{good}{second}\n{first}").starts_with("7: ")
+    }
+  }
+
+  expect complaint("1 2\nrefuge 1,1").starts_with("2: no path")
+  expect complaint("1 2\nbank 9 1,1\nhouse 1,1 8 Ada").starts_with("0: there's no river")
+}
+
+test "a space splits a number in a row without commas, and -9999 is just a height" {
+  expect parse("river 1,1\n950\t1 050\t-9999").ground == [950, 1, 50, -9999]
+}
+
 // Changes one byte, or cuts the survey off there.
 test "a damaged survey is read or refused, and never panics" (position: u16, new_byte: u8?) {
   var bytes = concat([

@@ -53,6 +53,13 @@ test "without a named refuge, each network leads to its own highest cells" {
   expect cut_offs(plain)[6..] == [91, 11, 11, none, none, none]
 }
 
+test "a guessed refuge may be low ground behind an embankment" {
+  var plain = plain_of(4, [0, 0, 0, 10, 0, 290, 200, 10])
+  plain.banks.push(Bank { crest: 300, line: Line.through(plain.grid, [at(2, 0), at(2, 1)]) })
+  lay(edit plain, [at(1, 1), at(3, 1)])
+  expect refuge_cells(plain, Flood.of(plain)).sorted() == [6, 7]
+}
+
 test "a refuge on stilts behind an embankment holds until the water is over both" {
   (floor, lost) = each((10, 251), (249, 251), (250, 251), (251, 252))
   var plain = plain_of(4, [0, 0, 10, 400])
