@@ -1,9 +1,7 @@
+import ./helpers { forecast_of }
 import ./model { Village }
-import ./survey
 
-fn cuts_of(text: Str) -> List<List<Int>> {
-  find(Forecast.of(survey.parse(text))).map(cut => copy cut.value)
-}
+fn cuts_of(text: Str) -> List<List<Int>> { find(forecast_of(text)).map(cut => copy cut.value) }
 
 test "a footpath that's wet under the house is cut there alone, and a house with none has no cut" {
   expect cuts_of("river 1,1\npath 2,1 4,1\nhouse 2,1 90 Ada\nhouse 1,1 90 Bo\n0 50 50 300")
@@ -36,7 +34,7 @@ test "a cell with the island on several sides is named once" {
 }
 
 test "each path is cut where the slow model says" (village: Village) {
-  forecast = Forecast.of(survey.parse(village.survey()))
+  forecast = forecast_of(village.survey())
   for at, cut in find(forecast) {
     lost = forecast.outlooks[at].path_lost else continue
     expect cut.value == village.cut(village.homes()[at], lost)
@@ -44,7 +42,7 @@ test "each path is cut where the slow model says" (village: Village) {
 }
 
 test "each cut goes under at that very mark, and no way avoided them all" (village: Village) {
-  forecast = Forecast.of(survey.parse(village.survey()))
+  forecast = forecast_of(village.survey())
   for at, cut in find(forecast) {
     lost = forecast.outlooks[at].path_lost else continue
     (before, after) = (village.walkable(lost - 1), village.walkable(lost))

@@ -1,16 +1,10 @@
 import ./grid { Point }
+import ./helpers { at, plain_of }
 import ./plain { Bank, Line }
 
 type Low = Int where -2 <= it <= 5
 type Side = Int where 1 <= it <= 6
 type Coordinate = Int where 0 <= it <= 8
-
-fn at(x: Int, y: Int) -> Point { Point { x, y } }
-
-fn plain_of(width: Size, ground: [Height], river: [Point]) -> Plain {
-  grid = Grid { width, height: ground.size / width }
-  Plain { grid, ground: copy ground, rivers: [Line.through(grid, river)] }
-}
 
 fn depths(plain: Plain, level: Height) -> List<Int> {
   flood = Flood.of(plain)
@@ -18,20 +12,21 @@ fn depths(plain: Plain, level: Height) -> List<Int> {
 }
 
 test "a hollow is dry while the river is level with its rim, and full a centimeter later" {
-  plain = plain_of(4, [0, 300, -50, 400], [at(0, 0)])
+  plain = plain_of(4, [0, 300, -50, 400])
   expect depths(plain, 0) == [0, 0, 0, 0]
   expect depths(plain, 300) == [300, 0, 0, 0]
   expect depths(plain, 301) == [301, 1, 351, 0]
 }
 
 test "a ridge whose cells only touch at their corners holds" {
-  plain = plain_of(3, [0, 0, 9, 0, 9, 0, 9, 0, 0], [at(0, 0)])
+  plain = plain_of(3, [0, 0, 9, 0, 9, 0, 9, 0, 0])
   expect depths(plain, 9) == [9, 9, 0, 9, 0, 0, 0, 0, 0]
   expect depths(plain, 10) == [10, 10, 1, 10, 1, 10, 1, 10, 10]
 }
 
 test "an embankment across the map holds at any angle" (top: Coordinate, bottom: Coordinate) {
-  var plain = plain_of(11, List.filled(11 * 7, Height(0)), [at(0, 0), at(0, 6)])
+  var plain = plain_of(11, List.filled(11 * 7, Height(0)))
+  plain.rivers = [Line.through(plain.grid, [at(0, 0), at(0, 6)])]
   line = Line.through(plain.grid, [at(top + 1, 0), at(bottom + 1, 6)])
   plain.banks.push(Bank { crest: 250, line })
   flood = Flood.of(plain)
@@ -39,14 +34,14 @@ test "an embankment across the map holds at any angle" (top: Coordinate, bottom:
 }
 
 test "water goes around the end of an embankment, which never lowers the ground" {
-  var plain = plain_of(3, [0, 90, 0, 0, 0, 0, 0, 20, 0], [at(0, 0)])
+  var plain = plain_of(3, [0, 90, 0, 0, 0, 0, 0, 20, 0])
   plain.banks.push(Bank { crest: 50, line: Line.through(plain.grid, [at(1, 0), at(1, 1)]) })
   expect depths(plain, 21) == [21, 0, 21, 21, 0, 21, 21, 1, 21]
   expect depths(plain, 60) == [60, 0, 60, 60, 10, 60, 60, 40, 60]
 }
 
 test "the extreme heights don't overflow" {
-  plain = plain_of(2, [-1_000_000_000, 1_000_000_000], [at(0, 0)])
+  plain = plain_of(2, [-1_000_000_000, 1_000_000_000])
   expect depths(plain, 1_000_000_000) == [2_000_000_000, 0]
   expect Flood.of(plain).wet_from(1) == 1_000_000_001
 }
@@ -71,6 +66,6 @@ fn poured_depths(width: Int, ground: [Height], source: Point, level: Int) -> Lis
 test "matches pouring water" (heights: [Low; 36], width: Side, rows: Side, spot: u8, level: Low) {
   ground = List.filled_by(width * rows, cell => Height(heights[cell]))
   source = at(Int(spot) % width, Int(spot) / width % rows)
-  expect depths(plain_of(width, ground, [source]), level)
+  expect depths(plain_of(width, ground, source), level)
     == poured_depths(width, ground, source, level)
 }

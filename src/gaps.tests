@@ -1,14 +1,14 @@
 // These tests look closely at a map, to see whether its embankments look broken.
 import graph
 import ./grid { Point }
+import ./helpers { at, forecast_of, written }
 import ./houses { Forecast }
 import ./picture
 import ./shades { Band }
-import ./survey
-import ./svg { Picture, Shape, Spot, View }
+import ./svg { Picture, Spot, View }
 
 // A map with the river at 200 cm.
-data Scene { forecast: Forecast, picture: Picture, ground: Shape }
+data Scene { forecast: Forecast, picture: Picture }
 
 fn Scene.of(lines: Str, width: Size, rows: Size, height_at: fn(Point) -> Int) -> Scene {
   var text = "{lines}\n"
@@ -16,16 +16,12 @@ fn Scene.of(lines: Str, width: Size, rows: Size, height_at: fn(Point) -> Int) ->
     text.add(List.filled_by(width, x => "{height_at(Point { x, y })}").join(" ") + "\n")
   }
 
-  forecast = Forecast.of(survey.parse(text))
-  map = Picture.read(picture.depth_map(forecast, 200))
-  ground = map.shapes.first_where(shape => shape.is_cells()) else panic("there's no ground")
-  Scene { forecast, picture: map, ground }
+  forecast = forecast_of(text)
+  Scene { forecast, picture: Picture.read(picture.depth_map(forecast, 200)) }
 }
 
-fn Scene.middle(self, cell: Point) -> Spot { @ground.on_page(F64(cell.x) + 0.5, F64(cell.y) + 0.5) }
-
-// The cell that a survey would call COLUMN,ROW.
-fn at(column: Int, row: Int) -> Point { Point { x: column - 1, y: row - 1 } }
+// The cell that a survey would call COLUMN,ROW, so that a test's numbers match its survey's.
+fn place(column: Int, row: Int) -> Point { at(column - 1, row - 1) }
 
 fn is_water(color: Str) -> Bool { Band.all.any(band => band.color == color) }
 
@@ -52,8 +48,16 @@ fn half_pixels_from(spot: Spot, step: (Int, Int)) -> Spot {
 test "on a map 300 cells wide, water is seen to pass through a gap of one cell" {
   banks = "bank 300 1,10 49,10\nbank 300 51,10 300,10\n{each("", "bank 100 50,10")}"
   scene = Scene.of("river 1,1\n{banks}\nhouse 150,18 100 Weaver", 300, 20, _ => 0)
-  expect scene.shows_water_between(scene.middle(at(50, 6)), scene.middle(at(50, 14)), 16.0)
-  expect not scene.shows_water_between(scene.middle(at(70, 6)), scene.middle(at(70, 14)), 16.0)
+  expect scene.shows_water_between(
+    scene.picture.middle(place(50, 6)),
+    scene.picture.middle(place(50, 14)),
+    16.0,
+  )
+  expect not scene.shows_water_between(
+    scene.picture.middle(place(70, 6)),
+    scene.picture.middle(place(70, 14)),
+    16.0,
+  )
 }
 
 // A sill is a low embankment in the gap, or one that runs the whole way under high ones or a ridge.
@@ -65,8 +69,6 @@ data Breach { scale: u8, is_across: Bool, lean: Lean, shift: u8, missing: Missin
 
 const widths: List<Size> = [30, 60, 80, 120, 170, 300, 420, 590, 777, 840]
 
-fn written(points: [Point]) -> Text { points.map(point => "{point.x + 1},{point.y + 1}").join(" ") }
-
 test "an embankment at any angle and scale looks broken if the river gets through it" (
   breach: Breach,
 ) {
@@ -77,9 +79,9 @@ test "an embankment at any angle and scale looks broken if the river gets throug
   rows = width / 17 + 4
   lean = breach.lean * rows / 20
   (start, end) = if breach.is_across {
-    (at(1, rows / 2 - lean / 6), at(width, rows / 2 + lean / 6))
+    (place(1, rows / 2 - lean / 6), place(width, rows / 2 + lean / 6))
   } else {
-    (at(width / 2 - lean, 1), at(width / 2 + lean, rows))
+    (place(width / 2 - lean, 1), place(width / 2 + lean, rows))
   }
 
   cells = grid.trace(start, end)
@@ -98,11 +100,11 @@ test "an embankment at any angle and scale looks broken if the river gets throug
     if breach.fault == :dip_in_ridge and ridge.has(cell) { 300 } else { 0 }
   })
 
-  (from, to) = (scene.middle(start), scene.middle(end))
+  (from, to) = (scene.picture.middle(start), scene.picture.middle(end))
   length = from.distance_to(to)
   along = Spot { x: (to.x - from.x) / length, y: (to.y - from.y) / length }
-  gap = scene.middle(near).towards(scene.middle(far), 0.5)
-  size = scene.ground.scale
+  gap = scene.picture.middle(near).towards(scene.picture.middle(far), 0.5)
+  size = scene.picture.ground().scale
   view = scene.picture.view(gap, 2.0 * size + 20.0)
 
   // This counts the spots that show water, in the strip that a whole embankment would cover.
@@ -123,12 +125,12 @@ test "an embankment at any angle and scale looks broken if the river gets throug
   crest = scene.picture.symbol_for("Embankment")[0].get("stroke")
   for bank in scene.forecast.plain.banks {
     for cell in bank.line.cells {
-      spot = scene.middle(Point { x: cell % width, y: cell / width })
+      spot = scene.picture.middle_of(cell, width)
       if scene.forecast.flood.wet_from(cell) > 200 { expect not is_water(view.color_at(spot)) }
     }
 
     if bank.crest < 300 and breach.fault != :dip_in_ridge { continue }
-    ends = [bank.line.points[0], bank.line.points[1]].map(point => scene.middle(point))
+    ends = [bank.line.points[0], bank.line.points[1]].map(point => scene.picture.middle(point))
     for step in 1..200 {
       spot = ends[0].towards(ends[1], F64(step) / 200.0)
       if 2.0 * size + 10.0 < spot.distance_to(gap) < 2.0 * size + 16.0 {
@@ -147,15 +149,15 @@ fn moved(spot: Spot, direction: Spot, ahead: F64, aside: F64) -> Spot {
 }
 
 // Each has a gap of one cell near 30,20, and gives a place on each side of it.
-table Opening     | banks: Str                                     | from: Point      | to: Point {
-  at_a_corner     | "bank 300 1,20 29,20\nbank 300 31,20 31,40"    | at(36, 14)       | at(24, 26)
-  at_a_junction   | "bank 300 1,20 29,20\nbank 300 31,1 31,40"     | at(24, 14)       | at(24, 26)
-  in_a_ring       | "bank 300 31,20 50,20 50,35 10,35 10,20 29,20" | at(30, 14)       | at(30, 26)
-  in_a_thin_ring  | "bank 300 31,20 70,20 70,31 2,31 2,20 29,20"   | at(30, 14)       | at(30, 25)
-  between_bends   | "bank 300 1,5 29,20 1,35\nbank 300 60,5 31,20 60,35" | at(30, 12) | at(30, 28)
-  at_an_overlap   | "bank 300 1,21 40,21\nbank 300 20,19 80,19"    | at(12, 15)       | at(48, 25)
-  beside_a_hill   | "bank 300 1,20 29,20"                          | at(28, 14)       | at(28, 26)
-  beside_the_edge | "bank 300 2,20 80,20"                          | at(3, 14)        | at(3, 26)
+table Opening     | banks: Str                                     | from: Point         | to: Point {
+  at_a_corner     | "bank 300 1,20 29,20\nbank 300 31,20 31,40"    | place(36, 14)       | place(24, 26)
+  at_a_junction   | "bank 300 1,20 29,20\nbank 300 31,1 31,40"     | place(24, 14)       | place(24, 26)
+  in_a_ring       | "bank 300 31,20 50,20 50,35 10,35 10,20 29,20" | place(30, 14)       | place(30, 26)
+  in_a_thin_ring  | "bank 300 31,20 70,20 70,31 2,31 2,20 29,20"   | place(30, 14)       | place(30, 25)
+  between_bends   | "bank 300 1,5 29,20 1,35\nbank 300 60,5 31,20 60,35" | place(30, 12) | place(30, 28)
+  at_an_overlap   | "bank 300 1,21 40,21\nbank 300 20,19 80,19"    | place(12, 15)       | place(48, 25)
+  beside_a_hill   | "bank 300 1,20 29,20"                          | place(28, 14)       | place(28, 26)
+  beside_the_edge | "bank 300 2,20 80,20"                          | place(3, 14)        | place(3, 26)
 }
 
 test "water is seen to pass through a gap wherever an embankment has one" {
@@ -164,14 +166,18 @@ test "water is seen to pass through a gap wherever an embankment has one" {
     if opening == :beside_a_hill and cell.x >= 30 { 300 } else { 0 }
   })
 
-  (from, to) = (scene.middle(opening.from), scene.middle(opening.to))
-  expect scene.shows_water_between(from, to, from.distance_to(to) / 2.0 + 5.0 * scene.ground.scale)
+  (from, to) = (scene.picture.middle(opening.from), scene.picture.middle(opening.to))
+  expect scene.shows_water_between(
+    from,
+    to,
+    from.distance_to(to) / 2.0 + 5.0 * scene.picture.ground().scale,
+  )
 }
 
 test "a gap is seen on a map that's thinner than an embankment's pen, even before it's wet" {
   (ground, crest) = (each(0, 250), "#9c7a50")
   scene = Scene.of("river 1,1\nbank 300 1,2 49,2\nbank 300 51,2 840,2", 840, 3, _ => ground)
-  gap = scene.middle(at(50, 2))
+  gap = scene.picture.middle(place(50, 2))
   view = scene.picture.view(gap, 20.0)
   expect is_water(view.color_at(gap)) == (ground == 0)
   for aside in [-3.0, 0.0, 3.0] {
@@ -191,9 +197,10 @@ test "an unbroken embankment has its full width all along, however it bends, joi
     "bank 300 40,20",
   )
   scene = Scene.of("river 1,1\nriver 20,25\n{banks}", width, 50, _ => 0)
-  view = scene.picture.view(scene.middle(at(40, 25)), 45.0 * scene.ground.scale)
+  view =
+    scene.picture.view(scene.picture.middle(place(40, 25)), 45.0 * scene.picture.ground().scale)
   for bank in scene.forecast.plain.banks {
-    bends = bank.line.points.map(point => scene.middle(point))
+    bends = bank.line.points.map(point => scene.picture.middle(point))
     for index, bend in bends {
       for step in 0..=60 {
         spot = bends[max(index - 1, 0)].towards(bend, F64(step) / 60.0)

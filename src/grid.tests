@@ -1,7 +1,7 @@
+import ./helpers { at }
+
 type Coordinate = Int where 0 <= it <= 12
 type Stride = Int where -4 <= it <= 4
-
-fn at(x: Int, y: Int) -> Point { Point { x, y } }
 
 test "neighbors share an edge, and don't wrap around the map" {
   grid = Grid { width: 3, height: 3 }

@@ -1,6 +1,6 @@
 // Draws embankments in a survey of flat ground, and looks at when the water gets past them.
 import math { pi }
-import ./survey
+import ./helpers { at, flat_ground, flood_of, written }
 
 const side = 14
 
@@ -8,15 +8,9 @@ const side = 14
 type Coordinate = Int where 1 <= it <= side - 2
 type Corners = List<(Coordinate, Coordinate)> where 3 <= it.size <= 9
 
-fn at(x: Int, y: Int) -> Point { Point { x, y } }
+fn bank(crest: Int, points: [Point]) -> Text { "bank {crest} {written(points)}\n" }
 
-fn bank(crest: Int, points: [Point]) -> Text {
-  "bank {crest} {points.map(point => "{point.x + 1},{point.y + 1}").join(" ")}\n"
-}
-
-fn flood_of(features: Str) -> Flood {
-  Flood.of(survey.parse(features + ("0 ".repeat(side) + "\n").repeat(side)))
-}
+fn flood_with(features: Str) -> Flood { flood_of(features + flat_ground(side, side)) }
 
 // Whether someone on the cell turns right around as they follow the ring with their eyes. That's
 // on purpose a different way of finding the inside from the one that the proof uses.
@@ -32,7 +26,7 @@ fn surrounds(ring: [Point], place: Point) -> Bool {
 }
 
 fn expect_ring_to_hold(ring: [Point]) {
-  flood = flood_of("river 1,1\n" + bank(300, ring))
+  flood = flood_with("river 1,1\n" + bank(300, ring))
   for y in 0..side {
     for x in 0..side {
       wet_from = flood.wet_from(y * side + x)
@@ -61,12 +55,12 @@ test "a four-sided ring holds at each tilt, drawn either way around" {
 test "a ring of several embankments is as good as the lowest, and no good with one left out" {
   north = bank(300, [at(1, 6), at(6, 1), at(12, 6)])
   south = bank(200, [at(1, 6), at(7, 12), at(12, 6)])
-  expect flood_of("river 1,1\n" + north + south).wet_from(6 * side + 6) == 201
-  expect flood_of("river 1,1\n" + north).wet_from(6 * side + 6) == 1
+  expect flood_with("river 1,1\n" + north + south).wet_from(6 * side + 6) == 201
+  expect flood_with("river 1,1\n" + north).wet_from(6 * side + 6) == 1
 }
 
 test "a ring around the river keeps it in" {
-  flood = flood_of("river 7,5\n" + bank(300, [at(1, 6), at(6, 1), at(12, 7), at(1, 6)]))
+  flood = flood_with("river 7,5\n" + bank(300, [at(1, 6), at(6, 1), at(12, 7), at(1, 6)]))
   expect flood.wet_from(3 * side + 6) == 1
   expect flood.wet_from(0) == 301
 }

@@ -1,6 +1,6 @@
 // Compares the list of houses with a model that raises the river a centimeter at a time.
+import ./helpers { forecast_of }
 import ./report
-import ./survey
 
 type Low = Int where 0 <= it <= 6
 type Way = unpaved | path | refuge(stilts: Low?) | boardwalk(Low)
@@ -107,7 +107,7 @@ test "the list matches a slowly rising river" (drawn: [Plot; 16], spot: u8, name
     region(river, cell => plots[cell].ground < level and (plots[cell].crest else 0) < level)
   })
 
-  list = report.house_list(Forecast.of(survey.parse(survey_of(plots, river))).outlooks)
+  list = report.house_list(forecast_of(survey_of(plots, river)).outlooks)
   expect list.lines()[2..].map(line => line.words().list().join(" "))
     == List.filled_by(plots.size, house => modeled_row(plots, wet, house))
 }

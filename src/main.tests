@@ -1,5 +1,6 @@
 // These tests run the real main on a simulated machine.
 import server/scenarios { CommandResult, read_file, run_command, start_command, write_file }
+import ./helpers { forecast_of }
 
 // The river is on the left, and the low ground on the right is behind a diagonal embankment.
 const village = """
@@ -82,7 +83,7 @@ test "maps replaces an earlier map with the whole of the new one" with scenarios
   with_tool(() => {
     write_file("depth-301.svg", "an earlier map")
     expect run_command("maps village.txt 301 --out .") == CommandResult {}
-    expect read_file("depth-301.svg") == picture.depth_map(Forecast.of(survey.parse(village)), 301)
+    expect read_file("depth-301.svg") == picture.depth_map(forecast_of(village), 301)
   })
 }
 
@@ -339,7 +340,7 @@ fn expect_marks(text: Str, expected: [Str]) {
   expect run_command("gauge s.txt") == CommandResult { stdout }
   expect read_file("gauge.svg") is none
 
-  forecast = Forecast.of(survey.parse(text))
+  forecast = forecast_of(text)
   expect run_command("gauge s.txt --out posters/new") == CommandResult { stdout }
   expect read_file("posters/new/gauge.svg") == poster.draw(forecast, marks.find(forecast))
 }
@@ -571,7 +572,7 @@ test "gauge prints just its heading if nothing happens" with scenarios {
 
 test "gauge replaces an earlier poster" with scenarios {
   with_tool(() => {
-    forecast = Forecast.of(survey.parse(village))
+    forecast = forecast_of(village)
     write_file("gauge.svg", "an earlier poster")
     expect run_command("gauge village.txt -o .").exit_code == 0
     expect read_file("gauge.svg") == poster.draw(forecast, marks.find(forecast))

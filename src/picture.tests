@@ -1,8 +1,8 @@
+import ./helpers { at, flat_ground, forecast_of, written }
 import ./model
-import ./survey
 import ./svg { Picture, Shape, Spot }
 
-fn draw(text: Str, level: Height) -> Text { depth_map(Forecast.of(survey.parse(text)), level) }
+fn draw(text: Str, level: Height) -> Text { depth_map(forecast_of(text), level) }
 
 test "water is colored by its depth, and a hollow that it can't reach is marked as dry" {
   svg = draw("river 1,1\n0 0 90 300 20\n0 99 100 300 20", 100)
@@ -68,7 +68,7 @@ test "a refuge's stilts change the houses' marks on a map, and nothing else" {
   expect raised.contains(">Ada: path dry<") and low.contains(">Ada: path lost<")
   expect raised.contains("Houses with no dry path: 0 of 1. Wet floors: 0.")
   expect lines_on_map(Picture.read(raised)).map(style) == lines_on_map(Picture.read(low)).map(style)
-  expect_houses_to_be_shown(Forecast.of(survey.parse("{text} 400")), each(400, 401))
+  expect_houses_to_be_shown(forecast_of("{text} 400"), each(400, 401))
 }
 
 test "a long name is shortened to fit its column" {
@@ -103,18 +103,12 @@ fn Terrain.point(self, spot: u8) -> Point {
   Point { x: @cell(spot) % @width, y: @cell(spot) / @width }
 }
 
-fn Terrain.place(self, spot: u8) -> Text { "{@point(spot).x + 1},{@point(spot).y + 1}" }
+fn Terrain.place(self, spot: u8) -> Text { written([@point(spot)]) }
 
 fn Terrain.forecast(self, features: Str) -> Forecast {
   rows =
     @ground[..@width * @rows].chunks(@width).map(row => row.map(step => "{50 * step}").join(" "))
-  Forecast.of(survey.parse("river {@place(@river)}\n{features}\n{rows.join("\n")}"))
-}
-
-// The middle of a cell on the page, going by where the ground is painted.
-fn middle(picture: Picture, width: Int, cell: Int) -> Spot {
-  ground = picture.shapes.first_where(shape => shape.is_cells()) else panic("there's no ground")
-  ground.on_page(F64(cell % width) + 0.5, F64(cell / width) + 0.5)
+  forecast_of("river {@place(@river)}\n{features}\n{rows.join("\n")}")
 }
 
 table words_for_depth(depth: Int) -> Str {
@@ -133,7 +127,7 @@ test "each cell is painted once, in the color that the key gives for it" (terrai
   picture = Picture.read(depth_map(forecast, level))
   var wet = 0
   for cell, height in forecast.flood.surface {
-    spot = middle(picture, terrain.width, cell)
+    spot = picture.middle_of(cell, terrain.width)
     expect F64(map_left) < spot.x < F64(map_left + map_width)
     expect F64(map_top) < spot.y < F64(map_top + map_height)
 
@@ -155,8 +149,8 @@ test "each cell is painted once, in the color that the key gives for it" (terrai
 test "the key shows dry land from the color of the lowest to that of the highest" {
   picture = Picture.read(draw("river 1,1\n0 900", 0))
   stripes = picture.symbol_for("Dry land, from low to high").sorted_by(stripe => stripe.number("x"))
-  expect picture.colors_at(middle(picture, 2, 0)) == [stripes[0].get("fill")]
-  expect picture.colors_at(middle(picture, 2, 1)) == [stripes[stripes.size - 1].get("fill")]
+  expect picture.colors_at(picture.middle(at(0, 0))) == [stripes[0].get("fill")]
+  expect picture.colors_at(picture.middle(at(1, 0))) == [stripes[stripes.size - 1].get("fill")]
 }
 
 data Home { spot: u8, floor: Step }
@@ -228,7 +222,7 @@ fn refuges_on_map(picture: Picture, meaning: Str = holding) -> List<Spot> {
 
 // The cells that those marks stand for, in reading order.
 fn marked_cells(picture: Picture, grid: Grid, meaning: Str) -> List<Int> {
-  middles = List.filled_by(grid.cell_count(), cell => middle(picture, grid.width, cell))
+  middles = List.filled_by(grid.cell_count(), cell => picture.middle_of(cell, grid.width))
   refuges_on_map(picture, meaning)
     .map(foot => {
       spot = spot_meant(picture, foot)
@@ -245,7 +239,7 @@ fn numbers_on_map(picture: Picture) -> List<Shape> {
 
 fn expect_houses_to_be_shown(forecast: Forecast, level: Height) {
   picture = Picture.read(depth_map(forecast, level))
-  (outlooks, width) = (forecast.outlooks, forecast.plain.grid.width)
+  outlooks = forecast.outlooks
   numbers = numbers_on_map(picture)
   expect numbers.map(number => number.words) == List.filled_by(outlooks.size, at => "{at + 1}")
 
@@ -257,7 +251,7 @@ fn expect_houses_to_be_shown(forecast: Forecast, level: Height) {
     expect number.get("fill") != color_for(picture, meaning)
 
     // The stilts stand on the cell's middle, unless an earlier house is in the way.
-    cell = middle(picture, width, place.y * width + place.x)
+    cell = picture.middle(place)
     expect spot_meant(picture, foot_of(number)).distance_to(cell) < 0.1
     expect foot_of(number).distance_to(cell) < 0.1
       or numbers[..index].any(other => foot_of(other).distance_to(cell) < 36.0)
@@ -294,7 +288,7 @@ test "the houses' marks change as the river rises" {
     0  50 100 300
     20 90 300 400
     """
-  expect_houses_to_be_shown(Forecast.of(survey.parse(text)), each(50, 51, 100, 101, 150, 151, 301))
+  expect_houses_to_be_shown(forecast_of(text), each(50, 51, 100, 101, 150, 151, 301))
 }
 
 test "on a fine map, a house with a wet floor isn't hidden behind its neighbor" {
@@ -321,7 +315,7 @@ fn Hamlet.forecast(self) -> Forecast {
     text.add("house {places[Int(home) % 12]} {index} Home {index}\n")
   }
 
-  Forecast.of(survey.parse(text + ("0 ".repeat(width) + "\n").repeat(rows)))
+  forecast_of(text + flat_ground(width, rows))
 }
 
 test "in a crowd, each symbol is in full view on the map, and shows where it belongs" (
@@ -334,7 +328,7 @@ test "in a crowd, each symbol is in full view on the map, and shows where it bel
 
   picture = Picture.read(depth_map(forecast, level))
   [refuge] = refuges_on_map(picture, meaning) else panic("there isn't one refuge")
-  cell = middle(picture, forecast.plain.grid.width, forecast.refuges[0])
+  cell = picture.middle_of(forecast.refuges[0], forecast.plain.grid.width)
   expect spot_meant(picture, refuge).distance_to(cell) < 0.1
 
   // A house is 21 pixels wide and 27 high, and a refuge is smaller.
@@ -376,7 +370,7 @@ test "each stretch of lost or holding refuges has its own mark, on its first cel
   village: model.Village,
   stage: u8,
 ) {
-  forecast = Forecast.of(survey.parse(village.survey()))
+  forecast = forecast_of(village.survey())
   top = village.tops()[Int(stage) % village.tops().size]
   for level in [top, top + 1] {
     picture = Picture.read(depth_map(forecast, level))
@@ -403,8 +397,7 @@ test "in a crowd with no room, no lost refuge is hidden under a green mark" {
 }
 
 test "a drowned refuge is crossed out, and the dry one beside it has its own mark" {
-  forecast =
-    Forecast.of(survey.parse("river 1,1\npath 2,1 3,1\nrefuge 2,1\nrefuge 3,1 500\n0 50 50"))
+  forecast = forecast_of("river 1,1\npath 2,1 3,1\nrefuge 2,1\nrefuge 3,1 500\n0 50 50")
   cases: List<(Height, List<Int>, List<Int>)> = [
     (50, [1], []),
     (51, [2], [1]),
@@ -423,7 +416,7 @@ test "a drowned refuge is crossed out, and the dry one beside it has its own mar
 test "with no refuge named, the mark is on the hill and not on the bridge" {
   picture = Picture.read(draw("river 1,1\nboardwalk 500 1,1 2,1\npath 2,1 4,1\n0 50 100 300", 60))
   [mark] = refuges_on_map(picture) else panic("there isn't one refuge")
-  expect mark.distance_to(middle(picture, 4, 3)) < 0.1
+  expect mark.distance_to(picture.middle(at(3, 0))) < 0.1
 }
 
 // How a line looks, whatever its course.
@@ -484,7 +477,7 @@ data Works { terrain: Terrain, scale: Scale, lines: List<(Work, Spots)> } where 
 
 fn Works.place(self, spot: u8) -> Text {
   (point, zoom) = (@terrain.point(spot), @scale.zoom)
-  "{point.x * zoom + 1},{point.y * zoom + 1}"
+  written([at(point.x * zoom, point.y * zoom)])
 }
 
 fn Works.forecast(self) -> Forecast {
@@ -504,7 +497,7 @@ fn Works.forecast(self) -> Forecast {
     text.add("{row.join(" ")}\n".repeat(@scale.zoom))
   }
 
-  Forecast.of(survey.parse(text))
+  forecast_of(text)
 }
 
 // A line of the survey on the page, and the key's words for it at the middle of each of its cells.
@@ -524,10 +517,10 @@ fn expected_lines(forecast: Forecast, picture: Picture, level: Int) -> List<Expe
   })
 
   (banks + footpaths).map(((line, meaning, raised)) => Expected {
-    bends: line.points.map(point => middle(picture, width, point.y * width + point.x)),
+    bends: line.points.map(point => picture.middle(point)),
     cells: line.cells.map(cell => {
       is_under = level >= forecast.flood.wet_from(cell) and not raised.has(cell)
-      (middle(picture, width, cell), "{if is_under { under_water } else { meaning }}")
+      (picture.middle_of(cell, width), "{if is_under { under_water } else { meaning }}")
     }),
   })
 }
@@ -596,13 +589,13 @@ test "on a fine map, a path on an embankment is solid until the water tops it" {
   (rows, first, last) = each((3, 2, 2), (40, 2, 39))
   course = "100,{first} 1400,{last}"
   text = "river 1,1\nbank 300 {course}\npath {course}\nrefuge 1400,{last}\nhouse 100,{first} 400 Weaver\n"
-    + ("0 ".repeat(1500) + "\n").repeat(rows)
-  forecast = Forecast.of(survey.parse(text))
+    + flat_ground(1500, rows)
+  forecast = forecast_of(text)
   for level in [200, 300, 301] {
     picture = Picture.read(depth_map(forecast, level))
     lines = drawn_lines(picture)
-    from = middle(picture, 1500, (first - 1) * 1500 + 99)
-    for spot in spots_along(from, middle(picture, 1500, (last - 1) * 1500 + 1399), 40) {
+    from = picture.middle(at(99, first - 1))
+    for spot in spots_along(from, picture.middle(at(1399, last - 1)), 40) {
       expect meanings_at(lines, spot).join(", ")
         == if level <= 300 { "Embankment, Footpath" } else { under_water }
     }
@@ -613,7 +606,7 @@ test "a dry boardwalk is solid, whether a path along it comes before or after" {
   lines = each("boardwalk 300 1,1 5,1\npath 1,1 5,1", "path 1,1 5,1\nboardwalk 300 1,1 5,1")
   picture =
     Picture.read(draw("river 1,1\n{lines}\nrefuge 5,1\nhouse 1,1 400 Weaver\n0 0 0 0 0", 200))
-  for spot in spots_along(middle(picture, 5, 0), middle(picture, 5, 4), 20) {
+  for spot in spots_along(picture.middle(at(0, 0)), picture.middle(at(4, 0)), 20) {
     expect meanings_at(drawn_lines(picture), spot).last() == "Boardwalk or bridge"
   }
 }
@@ -621,7 +614,7 @@ test "a dry boardwalk is solid, whether a path along it comes before or after" {
 test "a path is dotted in the river, and solid behind a ridge" {
   picture = Picture.read(draw("river 1,1\npath 1,1 3,1\n0 300 0", 100))
   for cell, meaning in [under_water, "Footpath", "Footpath"] {
-    expect meanings_at(drawn_lines(picture), middle(picture, 3, cell)).join(", ") == meaning
+    expect meanings_at(drawn_lines(picture), picture.middle(at(cell, 0))).join(", ") == meaning
   }
 }
 
@@ -629,14 +622,14 @@ test "a path has a dot where just one of its cells is wet, however small that is
   width = each(5, 300, 1500)
   row = List.filled_by(width, x => if x == width / 2 { "0" } else { "90" }).join(" ")
   picture = Picture.read(draw("river {width / 2 + 1},1\npath 1,1 {width},1\n{row}", 10))
-  expect meanings_at(drawn_lines(picture), middle(picture, width, width / 2)).join(", ")
+  expect meanings_at(drawn_lines(picture), picture.middle(at(width / 2, 0))).join(", ")
     == under_water
 }
 
 test "a path along a diagonal ridge has a dot at each corner where it needs a wet cell" {
   course = each("1,1 2,2", "2,2 1,1")
   picture = Picture.read(draw("river 2,1\npath {course}\n90 0\n90 90", 10))
-  corner = middle(picture, 2, 0).towards(middle(picture, 2, 3), 0.5)
+  corner = picture.middle(at(0, 0)).towards(picture.middle(at(1, 1)), 0.5)
   expect meanings_at(drawn_lines(picture), corner).join(", ") == under_water
 }
 

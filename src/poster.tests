@@ -1,7 +1,7 @@
 // These tests read a poster back, and compare it with what `gauge` prints.
+import ./helpers { forecast_of }
 import ./model { Village }
 import ./picture
-import ./survey
 import ./svg { Picture, Shape, Spot }
 
 fn poster_of(forecast: Forecast) -> Picture { Picture.read(draw(forecast, marks.find(forecast))) }
@@ -70,7 +70,7 @@ fn expect_true_heights(poster: Picture) {
 }
 
 fn expect_a_true_poster(text: Str) {
-  forecast = Forecast.of(survey.parse(text))
+  forecast = forecast_of(text)
   poster = poster_of(forecast)
   expect poster.all("text")[0].words == forecast.plain.title
   expect_all_that_is_printed(poster, report.mark_list(forecast, marks.find(forecast)))
@@ -95,7 +95,7 @@ test "a poster may have one mark or none, and any title or name" {
 }
 
 test "each kind of event has a color and a symbol of its own" {
-  forecast = Forecast.of(survey.parse("river 1,1\npath 3,1\nhouse 3,1 90 Ada\n0 300 40"))
+  forecast = forecast_of("river 1,1\npath 3,1\nhouse 3,1 90 Ada\n0 300 40")
   poster = poster_of(forecast)
   events = rows_on(poster)[1..]
   expect Set.of(events.map(row => row.get("fill"))).size == events.size == 5
@@ -103,7 +103,7 @@ test "each kind of event has a color and a symbol of its own" {
 }
 
 test "a lost refuge is red and crossed out, with none of a safe refuge's green" {
-  forecast = Forecast.of(survey.parse("river 1,1\npath 2,1\nrefuge 2,1 400\n0 50"))
+  forecast = forecast_of("river 1,1\npath 2,1\nrefuge 2,1 400\n0 50")
   poster = poster_of(forecast)
   [heading, row] = rows_on(poster) else panic("there isn't one event")
   expect heading.words.starts_with("401 cm") and row.get("fill") == "#7a1030"
@@ -116,7 +116,7 @@ test "a lost refuge is red and crossed out, with none of a safe refuge's green" 
 }
 
 test "the maps give a lost refuge the poster's mark" {
-  forecast = Forecast.of(survey.parse("river 1,1\npath 2,1\n0 50"))
+  forecast = forecast_of("river 1,1\npath 2,1\n0 50")
   on_map = Picture.read(picture.depth_map(forecast, 51)).symbol_for("Refuge lost")
   expect on_map.map(shape => copy shape.tag)
     == poster_of(forecast).symbol_for("Refuge lost: 2,1").map(shape => copy shape.tag)

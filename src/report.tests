@@ -1,6 +1,6 @@
+import ./helpers { flood_of, forecast_of }
 import ./model { Village }
 import ./plain { Height }
-import ./survey
 
 type Side = Int where 1 <= it <= 4
 
@@ -10,7 +10,7 @@ test "levels gives each cell's level exactly, in the ground's own layout" (
   rows: Side,
 ) {
   heights = ground[..width * rows].chunks(width).map(row => row.map(height => "{height}").join(" "))
-  flood = Flood.of(survey.parse("river {width},1\n{heights.join("\n")}"))
+  flood = flood_of("river {width},1\n{heights.join("\n")}")
   wet_from = List.filled_by(width * rows, cell => flood.wet_from(cell))
   lines = levels(flood).lines().map(line => line.words().list().join(" "))
   expect lines.size == rows + 2
@@ -19,7 +19,7 @@ test "levels gives each cell's level exactly, in the ground's own layout" (
 }
 
 fn marks_of(text: Str) -> Text {
-  forecast = Forecast.of(survey.parse(text))
+  forecast = forecast_of(text)
   mark_list(forecast, marks.find(forecast))
 }
 

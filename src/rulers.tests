@@ -1,34 +1,29 @@
-import ./houses { Forecast }
+import ./helpers { flat_ground, forecast_of }
 import ./picture
-import ./survey
 import ./svg { Picture, Shape }
 
 fn flat_map(width: Size, height: Size, houses: Str = "") -> Picture {
-  text = "river 1,1\n{houses}" + ("0 ".repeat(width) + "\n").repeat(height)
-  Picture.read(picture.depth_map(Forecast.of(survey.parse(text)), 0))
+  text = "river 1,1\n{houses}" + flat_ground(width, height)
+  Picture.read(picture.depth_map(forecast_of(text), 0))
 }
 
 fn numbers_with_tick(map: Picture, tick: Str) -> List<Shape> {
   map.all("text").filter(text => map.group_of(text)[0].get("d").starts_with(tick))
 }
 
-fn number_on(text: Shape) -> F64 {
-  text.words.to_float() else panic("not a number: {text.words}")
-}
-
 test "each number is at the edge of the map, by the middle of its own column or row" {
   (width, height) = each((1, 1), (7, 4), (60, 40), (3, 140), (2000, 1), (1, 2000), (300, 200))
   map = flat_map(width, height)
-  ground = map.shapes.first_where(shape => shape.is_cells()) else panic("there's no ground")
+  ground = map.ground()
   (columns, rows) = (numbers_with_tick(map, "M0 0v"), numbers_with_tick(map, "M0 0h"))
   expect not columns.is_empty() and not rows.is_empty()
   for column in columns {
-    expect column.origin.distance_to(ground.on_page(number_on(column) - 0.5, F64(height))) < 0.1
+    expect column.origin.distance_to(ground.on_page(column.value() - 0.5, F64(height))) < 0.1
   }
 
   swatch = map.symbol_for("over 350 cm")[0]
   for row in rows {
-    expect row.origin.distance_to(ground.on_page(F64(width), number_on(row) - 0.5)) < 0.1
+    expect row.origin.distance_to(ground.on_page(F64(width), row.value() - 0.5)) < 0.1
     end = row.origin.x + row.number("x") + F64(room_for(row.words, 11))
     expect end < swatch.origin.x + swatch.number("x")
   }

@@ -1,8 +1,6 @@
-import ./survey
+import ./helpers { flood_of }
 
-fn shades_of(text: Str, level: Height) -> List<Shade> {
-  shades(Flood.of(survey.parse(text)), level)
-}
+fn shades_of(text: Str, level: Height) -> List<Shade> { shades(flood_of(text), level) }
 
 test "the band changes at the depths that the key gives" {
   depths = [1, 15, 16, 50, 51, 100, 101, 200, 201, 350, 351]

@@ -1,6 +1,6 @@
-import ./survey
+import ./helpers { flood_of }
 
-fn surges_of(text: Str) -> List<Surge> { find(Flood.of(survey.parse(text))) }
+fn surges_of(text: Str) -> List<Surge> { find(flood_of(text)) }
 
 test "a flood is sudden only if it's more than 50 cm deep" {
   expect surges_of("river 1,1\n0 100 51") == []

@@ -1,6 +1,7 @@
 // Reads a picture back, so that tests can ask what someone would see at a spot on the page. It
 // knows just the parts of SVG that the maps use, and panics at any others.
 import html
+import ./grid { Point }
 
 pub data Spot { x: F64, y: F64 }
 
@@ -43,6 +44,9 @@ fn numbers(text: Str) -> List<F64> {
 }
 
 pub fn Shape.number(self, name: Str) -> F64 { numbers(@get(name)).first() else 0.0 }
+
+// The number that a text shows.
+pub fn Shape.value(self) -> F64 { @words.to_float() else panic("not a number: {@words}") }
 
 pub fn Shape.on_page(self, x: F64, y: F64) -> Spot {
   Spot { x: @origin.x + x * @scale, y: @origin.y + y * @scale }
@@ -139,6 +143,21 @@ pub fn Picture.read(source: Str) -> Picture {
 
 pub fn Picture.all(self, name: Str) -> List<Shape> {
   @shapes.filter(shape => shape.tag.name == name)
+}
+
+// A map's ground, whose own units are cells.
+pub fn Picture.ground(self) -> read Shape {
+  @shapes.first_where(shape => shape.is_cells()) else panic("there's no ground")
+}
+
+// The middle of a cell on the page, going by where the ground is painted.
+pub fn Picture.middle(self, cell: Point) -> Spot {
+  @ground().on_page(F64(cell.x) + 0.5, F64(cell.y) + 0.5)
+}
+
+// The same, by the cell's number on a map that's `width` cells wide.
+pub fn Picture.middle_of(self, cell: Int, width: Int) -> Spot {
+  @middle(Point { x: cell % width, y: cell / width })
 }
 
 // The colors of the cells at a spot, from the bottom layer up.

@@ -1,13 +1,6 @@
 import ./grid { Point }
+import ./helpers { at, plain_of }
 import ./plain { Bank, Height, Line }
-
-fn at(x: Int, y: Int) -> Point { Point { x, y } }
-
-// The river is in the top left cell.
-fn plain_of(width: Size, ground: [Height]) -> Plain {
-  grid = Grid { width, height: ground.size / width }
-  Plain { grid, ground: copy ground, rivers: [Line.through(grid, [at(0, 0)])] }
-}
 
 fn lay(edit plain: Plain, points: [Point], deck: Height? = none) {
   plain.footpaths.push(Footpath { deck, line: Line.through(plain.grid, points) })
