@@ -1,22 +1,20 @@
 // Moves a map's symbols aside where they would hide each other.
-
-// A position on the map, in tenths of a pixel from its top left.
-pub data Spot { x: Int, y: Int }
+import ./tenths { Spot, Tenths }
 
 // The room that a symbol takes.
-const symbol_width = 220
-const symbol_height = 280
+const symbol_width = tenths.of_pixels(22)
+const symbol_height = tenths.of_pixels(28)
 
 // A symbol that's moved keeps this much more room, so that the line to its place can be seen.
-const margin = 80
+const margin = tenths.of_pixels(8)
 
 // It isn't moved any further than this, or a large village's symbols would cover all the water.
-const max_move = 1200
+const max_move = tenths.of_pixels(120)
 
 // How far apart the spots that it may move to are.
-const spacing = 150
+const spacing = tenths.of_pixels(15)
 
-fn are_apart(a: Spot, b: Spot, gap: Int) -> Bool {
+fn are_apart(a: Spot, b: Spot, gap: Tenths) -> Bool {
   (a.x - b.x).abs() >= symbol_width + gap or (a.y - b.y).abs() >= symbol_height + gap
 }
 
@@ -27,7 +25,8 @@ fn distance_squared(a: Spot, b: Spot) -> Int { (a.x - b.x).pow(2) + (a.y - b.y).
 pub fn spread(places: [Spot], corner: Spot) -> List<Spot?> {
   claim result.size == places.size
 
-  // No two symbols that were given a spot overlap. The largest is 21 pixels wide and 27 high.
+  // No two symbols that were given a spot overlap. The largest is 21 pixels wide and 27 high,
+  // which is 210 by 270 tenths.
   claim every at, spot in result {
     every before in 0..at {
       if spot is some(own) and result[before] is some(other) {

@@ -1,31 +1,26 @@
 // Draws a depth map as SVG.
 import markup
 import unicode
-import ./course { Course, Position }
+import ./course { Course }
 import ./crowding
 import ./flood { river_reaches }
 import ./gaps
 import ./gauge
 import ./grid { Grid, Point, number_of }
 import ./houses { Forecast, Outlook, is_true_at }
+import ./layout {
+  cell_size, center, key_left, list_top, map_height, map_left, map_top, page_width, spot_at,
+}
 import ./lettering { size_to_fit }
 import ./plain { Height, Line }
 import ./refuges { Marker }
 import ./rulers { Rulers }
 import ./shades { Band, Shade }
+import ./tenths
 import ./walking { can_walk, footpaths_wet_from }
 
-// The page's layout, in pixels. The map is scaled to fit its box, and the key is to its right.
-const page_width = 1290
-const map_left = 110
-const map_top = 84
-const map_width = 840
-const map_height = 560
-const key_left = 980
 const row_height = 24
 
-// The houses are listed in columns under the map, well clear of the numbers along its edge.
-const list_top = map_top + map_height + 52
 const list_columns = 3
 const list_column_width = 390
 const max_name_chars = 28
@@ -81,26 +76,6 @@ pub fn depth_map(forecast: Forecast, level: Height) -> Text {
   page.xml()
 }
 
-fn cell_size(grid: Grid) -> F64 {
-  min(F64(map_width) / F64(grid.width), F64(map_height) / F64(grid.height))
-}
-
-fn spot_at(grid: Grid, position: Position) -> crowding.Spot {
-  tenths = 10.0 * cell_size(grid)
-  crowding.Spot {
-    x: ((position.x + 0.5) * tenths).round().to_int_clamped(0, 10 * map_width),
-    y: ((position.y + 0.5) * tenths).round().to_int_clamped(0, 10 * map_height),
-  }
-}
-
-fn center(grid: Grid, point: Point) -> crowding.Spot {
-  spot_at(grid, Position { x: F64(point.x), y: F64(point.y) })
-}
-
-fn pixels(tenths: Int) -> Text { (F64(tenths) / 10.0).to_fixed(1) }
-
-fn coordinates(spot: crowding.Spot) -> Text { "{pixels(spot.x)},{pixels(spot.y)}" }
-
 fn landscape(forecast: Forecast, cells: [Shade], level: Height) -> Html {
   (plain, flood, grid) = (forecast.plain, forecast.flood, forecast.plain.grid)
   banks = plain.banks.flat_map(bank => {
@@ -137,7 +112,7 @@ fn strokes(grid: Grid, line: Line, pen: Pen, is_dry: fn(Int) -> Bool) -> List<St
     corners = course.corners(run, clearance: (width / 2.0 + 1.0) / cell_size(grid))
     Stroke {
       pen: if run.is_dry { pen } else { none },
-      points: corners.map(corner => coordinates(spot_at(grid, corner))).join(" "),
+      points: corners.map(corner => spot_at(grid, corner).coordinates()).join(" "),
     }
   })
 }
@@ -157,13 +132,13 @@ fn Pen.draw(self, points: Str) -> Html {
 }
 
 // The houses and refuges, and the new spots of any that were moved aside.
-data Symbols { drawing: Html, moved: List<crowding.Spot> }
+data Symbols { drawing: Html, moved: List<tenths.Spot> }
 
 // The layers go from the bottom up. A symbol that there's no room for goes on its own place, under
 // the others, except that a green mark never covers a lost refuge.
 type Layer = crowded | holding | crowded_and_lost | top
 
-data Symbol { place: crowding.Spot, drawing: Html, with_room: Layer, without_room: Layer }
+data Symbol { place: tenths.Spot, drawing: Html, with_room: Layer, without_room: Layer }
 
 fn village(forecast: Forecast, markers: [Marker], level: Height) -> Symbols {
   grid = forecast.plain.grid
@@ -195,9 +170,8 @@ fn village(forecast: Forecast, markers: [Marker], level: Height) -> Symbols {
   }
 
   var leaders = List<Html>(), layers = Layer.all.map(_ => List<Html>())
-  var moved = List<crowding.Spot>()
-  corner = crowding.Spot { x: 10 * map_width, y: 10 * map_height }
-  for at, found in crowding.spread(symbols.map(symbol => symbol.place), corner) {
+  var moved = List<tenths.Spot>()
+  for at, found in crowding.spread(symbols.map(symbol => symbol.place), layout.far_corner) {
     symbol = symbols[at]
     spot = found else symbol.place
     if spot != symbol.place {
@@ -206,15 +180,15 @@ fn village(forecast: Forecast, markers: [Marker], level: Height) -> Symbols {
     }
 
     layer = if found is none { symbol.without_room } else { symbol.with_room }
-    layers[Int(layer)].push("<g transform='translate({coordinates(spot)})'>{symbol.drawing}</g>\n")
+    layers[Int(layer)].push("<g transform='translate({spot.coordinates()})'>{symbol.drawing}</g>\n")
   }
 
   Symbols { drawing: "{leaders}{layers.flat_map(layer => copy layer)}", moved }
 }
 
 // The line from a symbol that was moved aside to its place.
-fn leader(from: crowding.Spot, to: crowding.Spot) -> Html {
-  "<line x1='{pixels(from.x)}' y1='{pixels(from.y)}' x2='{pixels(to.x)}' y2='{pixels(to.y)}' stroke='#ff5cc8' stroke-width='1.8'/>\n"
+fn leader(from: tenths.Spot, to: tenths.Spot) -> Html {
+  "<line x1='{tenths.written(from.x)}' y1='{tenths.written(from.y)}' x2='{tenths.written(to.x)}' y2='{tenths.written(to.y)}' stroke='#ff5cc8' stroke-width='1.8'/>\n"
 }
 
 fn plight_of(outlook: Outlook, level: Height) -> Plight {
@@ -363,7 +337,7 @@ fn key(numbers: Rulers, markers: [Marker], has_leaders: Bool) -> List<Html> {
   rows.push((refuge_symbol(), "Refuge, where the paths lead"))
   if markers.any(marker => marker.is_lost) { rows.push((lost_refuge_symbol(), "Refuge lost")) }
   if has_leaders {
-    line = leader(crowding.Spot { x: -100, y: 0 }, crowding.Spot { x: 110, y: 0 })
+    line = leader(tenths.Spot.at_pixel(-10, 0), tenths.Spot.at_pixel(11, 0))
     rows.push((line, "From a crowded symbol to its place"))
   }
 

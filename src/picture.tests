@@ -1,4 +1,5 @@
 import ./helpers { at, flat_ground, forecast_of, written }
+import ./layout { map_width }
 import ./model
 import ./svg { Picture, Shape, Spot }
 

@@ -1,8 +1,8 @@
 // Numbers a map's columns along its bottom edge, and its rows along its right.
 import markup
-import ./crowding { Spot }
 import ./grid { Grid }
 import ./lettering { room_for }
+import ./tenths { Spot, Tenths }
 
 // These are in pixels. The numbers stand far enough out to clear a house on the map's edge.
 const font_size = 11
@@ -41,9 +41,9 @@ fn Rulers.middle_of(self, number: Int) -> F64 { (F64(number) - 0.5) * @cell_size
 fn Rulers.rows(self) -> List<Int> { numbered(@grid.height, @cell_size, font_size) }
 
 // How many pixels past an edge the furthest symbol stands.
-fn Rulers.overhang(self, edge: F64, tenths_of: fn(Spot) -> Int) -> Int {
-  furthest = @moved.map(tenths_of).max() else return 0
-  max(whole(F64(furthest) / 10.0 - edge), 0)
+fn Rulers.overhang(self, edge: F64, coordinate: fn(Spot) -> Tenths) -> Int {
+  furthest = @moved.map(coordinate).max() else return 0
+  max(whole(tenths.to_pixels(furthest) - edge), 0)
 }
 
 fn whole(pixels: F64) -> Int {
