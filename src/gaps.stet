@@ -17,7 +17,8 @@ const min_cell_size = 0.25
 // A crest is a cell of an embankment that's out of the water.
 type Kind = crest | land | water | off_map
 
-// The map with a margin around it, since the pen may spill over its edge.
+// The map with a margin around it, since the pen may spill over its edge. The margin is so wide
+// that no step leaves the sheet or wraps around to another row, so nothing here checks for an edge.
 data Sheet { width: Int, margin: Int, kinds: List<Kind> }
 
 // The cells to show through the embankments' pen. None is a crest, and some may be off the map.
@@ -31,6 +32,10 @@ pub fn find(
   if banks.is_empty() or cell_size < min_cell_size { return [] }
   reach = whole_cells(pen_width / 2.0 + clear_room, cell_size)
   widening = whole_cells(flare, cell_size)
+
+  // Every search starts on the map, so a gap is at most `reach` cells beyond it, and widening it
+  // goes `widening` further. `narrows` also looks at a gap's neighbors, which takes one more cell,
+  // since `widening` is 0 on a coarse map.
   sheet = Sheet.of(flood, banks, level, margin: reach + widening + 1)
   var crests = List<Int>()
   for cell, kind in sheet.kinds {
@@ -89,7 +94,7 @@ fn Sheet.around(self) -> List<Int> {
 }
 
 // Fills the open cells within `reach` of `starts`, nearest first, and returns those that had to be
-// left open to keep every way through.
+// left open to keep every way through. The sheet has to extend `reach + 1` cells past each start.
 fn Sheet.narrows(self, starts: [Int], reach: Int, is_way: fn(Kind) -> Bool) -> List<Int> {
   around = @around()
   var is_open = @kinds.map(is_way), kept = Set<Int>(), to_try = List<Int>()
@@ -112,7 +117,8 @@ fn Sheet.narrows(self, starts: [Int], reach: Int, is_way: fn(Kind) -> Bool) -> L
   kept.keys()
 }
 
-// Whether filling the cell would part its open neighbors from each other, or leave an island.
+// Whether filling the cell would part its open neighbors from each other, or leave an island. The
+// cell mustn't be on the sheet's edge.
 fn is_needed(cell: Int, around: [Int], is_open: [Bool]) -> Bool {
   var open_sides = 0, groups = 0
   for side in 0..8 by 2 {
@@ -125,7 +131,8 @@ fn is_needed(cell: Int, around: [Int], is_open: [Bool]) -> Bool {
   open_sides > 0 and groups != 1
 }
 
-// The open cells that can be reached from `starts` in up to `count` steps, nearest first.
+// The open cells that can be reached from `starts` in up to `count` steps, nearest first. The sheet
+// has to extend `count` cells past each start.
 fn within(starts: [Int], count: Int, steps: [Int], is_open: [Bool]) -> List<Int> {
   var is_new = copy is_open, found = List<Int>(), latest = copy starts
   for _ in 0..count {

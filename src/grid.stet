@@ -23,6 +23,13 @@ pub fn Grid.cell_at(self, point: Point) -> Int {
   point.y * @width + point.x
 }
 
+pub fn Grid.point_of(self, cell: Size) -> Point {
+  require cell < @cell_count()
+  claim @has(result) and number_of(self, result) == cell
+
+  Point { x: cell % @width, y: cell / @width }
+}
+
 // Whether two cells are one column or one row apart, and not both.
 pub spec fn share_edge(grid: Grid, a: Int, b: Int) -> Bool {
   opaque

@@ -154,7 +154,7 @@ fn village(forecast: Forecast, markers: [Marker], level: Height) -> Symbols {
   }
 
   for marker in markers {
-    place = center(grid, Point { x: marker.cell % grid.width, y: marker.cell / grid.width })
+    place = center(grid, grid.point_of(marker.cell))
     symbols.push(
       if marker.is_lost {
         Symbol {

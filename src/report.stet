@@ -1,7 +1,7 @@
 // The lists that the command prints.
 import unicode
 import ./flood { Flood }
-import ./grid { Grid }
+import ./grid { Grid, Point }
 import ./houses { Forecast, Outlook }
 import ./marks { Event, Mark }
 
@@ -72,8 +72,10 @@ pub fn event_line(forecast: Forecast, event: Event) -> Text {
 }
 
 fn places(grid: Grid, cells: [Int]) -> Text {
-  named =
-    cells.first_items(max_places).map(cell => "{cell % grid.width + 1},{cell / grid.width + 1}")
+  named = cells.first_items(max_places).map(cell => place_name(grid.point_of(cell)))
   more = if cells.size > max_places { " and {cells.size - max_places} more" } else { "" }
   named.join(" ") + more
 }
+
+// A place as the survey gives it, where the top left cell is 1,1.
+fn place_name(point: Point) -> Text { "{point.x + 1},{point.y + 1}" }
