@@ -2,6 +2,7 @@
 import markup
 import ./houses { Forecast }
 import ./lettering { size_to_fit }
+import ./palette
 import ./plain { Height }
 import ./shades { Band }
 
@@ -55,16 +56,16 @@ pub fn draw(forecast: Forecast, level: Height, height: Int) -> Html {
     y = scale.y(mark, height)
     size = size_to_fit("{mark}", 12.0, number_width)
     marks.push(
-      "<path d='M-29 {y}h17' stroke='#25313b'/><text x='-33' y='{y + 4}' text-anchor='end' font-size='{size}'>{mark}</text>\n"
+      "<path d='M-29 {y}h17' stroke='{palette.ink}'/><text x='-33' y='{y + 4}' text-anchor='end' font-size='{size}'>{mark}</text>\n"
     )
   }
 
   water = scale.y(level, height)
   """
     <text x="-12" y="-10" text-anchor="middle" font-size="12">cm</text>
-    <rect x="-24" width="24" height="{height}" fill="#ffffff"/>
+    <rect x="-24" width="24" height="{height}" fill="{palette.white}"/>
     <rect x="-24" y="{water}" width="24" height="{height - water}" fill="{Band.waist.color}"/>
-    <rect x="-24" width="24" height="{height}" fill="none" stroke="#25313b"/>
+    <rect x="-24" width="24" height="{height}" fill="none" stroke="{palette.ink}"/>
     {marks}<path d="M2 {water}l11 -6v12z" fill="{Band.deepest.color}"/>
     """
 }

@@ -3,21 +3,22 @@ import markup
 import unicode
 import ./course { Course }
 import ./crowding
-import ./flood { river_reaches }
 import ./gaps
 import ./gauge
-import ./grid { Grid, Point, number_of }
-import ./houses { Forecast, Outlook, is_true_at }
+import ./grid { Grid, Point }
+import ./houses { Forecast, Outlook }
 import ./layout {
   cell_size, center, key_left, list_top, map_height, map_left, map_top, page_width, spot_at,
 }
 import ./lettering { size_to_fit }
+import ./palette
 import ./plain { Height, Line }
 import ./refuges { Marker }
 import ./rulers { Rulers }
 import ./shades { Band, Shade }
+import ./symbols { Plight, house_symbol, lost_refuge_symbol, plight_of, refuge_symbol }
 import ./tenths
-import ./walking { can_walk, footpaths_wet_from }
+import ./walking { footpaths_wet_from }
 
 const row_height = 24
 
@@ -28,23 +29,13 @@ const max_name_chars = 28
 // The room for the words beside a symbol, in the list of houses.
 const label_width = list_column_width - 40
 
-const page_color = "#fcfaf4"
-pub const loss_ink = "#7a1030"
-
 // How each kind of line is drawn. The width and dashes are in pixels.
-table Pen   | color: Str | width: F64 | dashes: Str {
-  bank      | "#9c7a50"  | 8.0        | "none"
-  path      | "#3b2c1e"  | 2.0        | "none"
-  boardwalk | "#7d3c98"  | 5.0        | "none"
-  dot       | "#ffffff"  | 2.2        | "0.1 7"
-  dot_rim   | "#27496b"  | 4.0        | "0.1 7"
-}
-
-// How a house is marked.
-pub table Plight | color: Str | ink: Str  | label: Str {
-  safe           | "#ffffff"  | "#25313b" | "House with a dry path"
-  cut_off        | "#ff9d2e"  | "#25313b" | "House with no dry path"
-  floor_wet      | "#c81e2e"  | "#ffffff" | "House with a wet floor"
+table Pen   | color: Str    | width: F64 | dashes: Str {
+  bank      | "#9c7a50"     | 8.0        | "none"
+  path      | "#3b2c1e"     | 2.0        | "none"
+  boardwalk | "#7d3c98"     | 5.0        | "none"
+  dot       | palette.white | 2.2        | "0.1 7"
+  dot_rim   | "#27496b"     | 4.0        | "0.1 7"
 }
 
 pub fn depth_map(forecast: Forecast, level: Height) -> Text {
@@ -57,9 +48,9 @@ pub fn depth_map(forecast: Forecast, level: Height) -> Text {
   symbols = village(forecast, markers, level)
   numbers = Rulers { grid: plain.grid, cell_size: cell_size(plain.grid), moved: symbols.moved }
   page: Html = """
-    <svg xmlns="http://www.w3.org/2000/svg" width="{page_width}" height="{page_height}" viewBox="0 0 {page_width} {page_height}" font-family="sans-serif" font-size="13" fill="#25313b">
+    <svg xmlns="http://www.w3.org/2000/svg" width="{page_width}" height="{page_height}" viewBox="0 0 {page_width} {page_height}" font-family="sans-serif" font-size="13" fill="{palette.ink}">
     <title>{heading}</title>
-    <rect width="100%" height="100%" fill="{page_color}"/>
+    <rect width="100%" height="100%" fill="{palette.paper}"/>
     <text x="{map_left}" y="38" font-size="{heading_size}" font-weight="bold">{heading}</text>
     <text x="{map_left}" y="60" font-size="15">{summary(cells)} {house_summary(forecast.outlooks, level)}</text>
     <g transform="translate({map_left} {map_top})">
@@ -191,52 +182,6 @@ fn leader(from: tenths.Spot, to: tenths.Spot) -> Html {
   "<line x1='{tenths.written(from.x)}' y1='{tenths.written(from.y)}' x2='{tenths.written(to.x)}' y2='{tenths.written(to.y)}' stroke='#ff5cc8' stroke-width='1.8'/>\n"
 }
 
-fn plight_of(outlook: Outlook, level: Height) -> Plight {
-  if outlook.is_floor_wet(level) {
-    :floor_wet
-  } else if outlook.has_path(level) {
-    :safe
-  } else {
-    :cut_off
-  }
-}
-
-// A house's mark tells the truth about the water, as the key words it.
-pub proof fn marks_are_true(forecast: Forecast, outlook: Outlook, level: Height) {
-  spec flood = forecast.flood
-  spec cell = number_of(flood.grid, outlook.house.place)
-  spec is_wet = level > outlook.house.floor
-    and river_reaches(flood.grid, flood.surface, flood.river, cell, level)
-  spec has_way = can_walk(flood, forecast.plain, forecast.refuges, cell, level)
-
-  require is_true_at(outlook, forecast.plain, flood, forecast.refuges, level)
-
-  claim match plight_of(outlook, level) {
-    :floor_wet => is_wet
-    :safe => not is_wet and has_way
-    :cut_off => not is_wet and not has_way
-  }
-}
-
-pub fn house_symbol(plight: Plight, number: Str) -> Html {
-  """
-    <path d="M-6 6v5M6 6v5M-8 6v-10l8 -6l8 6v10z" fill="{plight.color}" stroke="#25313b" stroke-width="1.3" stroke-linejoin="round"/>
-    <text y="3.5" font-size="{size_to_fit(number, 9.5, 18, is_bold: true)}" font-weight="bold" text-anchor="middle" fill="{plight.ink}">{number}</text>
-    """
-}
-
-fn refuge_symbol() -> Html {
-  "<circle r='8' fill='#1c7c3c' stroke='#ffffff' stroke-width='1.5'/><path d='M-4.5 3.5l4.5 -8l4.5 8z' fill='#ffffff'/>"
-}
-
-// A refuge in another color, and crossed out.
-pub fn lost_refuge_symbol() -> Html {
-  """
-    <circle r="9" fill="{loss_ink}"/><path d="M-5.5 4l5.5 -10l5.5 10z" fill="#ffffff"/>
-    <path d="M-9 9L9 -9" stroke="{loss_ink}" stroke-width="2.2" stroke-linecap="round"/>
-    """
-}
-
 fn list_rows(outlooks: [Outlook]) -> Int { outlooks.size.ceil_div(list_columns) }
 
 fn house_list(outlooks: [Outlook], level: Height) -> List<Html> {
@@ -303,7 +248,7 @@ fn paint_all(grid: Grid, cells: [Shade]) -> List<Html> {
 fn repaint(grid: Grid, cells: [Shade], places: [Point]) -> List<Html> {
   var outlines = Map<Text, Text>()
   for place in places {
-    color = if grid.has(place) { cells[grid.cell_at(place)].color() } else { page_color }
+    color = if grid.has(place) { cells[grid.cell_at(place)].color() } else { palette.paper }
     outlines.get_or_insert(color, "").add(rectangle(place.x, place.y, 1))
   }
 

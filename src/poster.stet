@@ -4,8 +4,10 @@ import ./gauge { Scale }
 import ./houses { Forecast }
 import ./lettering { room_for }
 import ./marks { Event, Mark }
-import ./picture { house_symbol, loss_ink, lost_refuge_symbol }
+import ./palette
 import ./report
+import ./shades { Band }
+import ./symbols { house_symbol, lost_refuge_symbol }
 
 // The page's layout, in pixels. The gauge and the page grow to fit the words.
 const margin = 30
@@ -21,10 +23,10 @@ const title_size = 26
 const font_size = 15
 
 const subtitle = "What happens at each mark on the gauge"
-const plain_ink = "#25313b"
+const flood_ink = "#1a56a8"
 
 // A line of words, which is a heading if it has no symbol.
-data Row { words: Text, ink: Text = plain_ink, symbol: Html? = none }
+data Row { words: Text, ink: Text = palette.ink, symbol: Html? = none }
 
 // The marks are lowest first.
 pub fn draw(forecast: Forecast, found: [Mark]) -> Text {
@@ -56,9 +58,9 @@ pub fn draw(forecast: Forecast, found: [Mark]) -> Text {
   )
   height = pathless_top + pathless.size * row_height + margin
   page: Html = """
-    <svg xmlns="http://www.w3.org/2000/svg" width="{width}" height="{height}" viewBox="0 0 {width} {height}" font-family="sans-serif" font-size="{font_size}" fill="{plain_ink}">
+    <svg xmlns="http://www.w3.org/2000/svg" width="{width}" height="{height}" viewBox="0 0 {width} {height}" font-family="sans-serif" font-size="{font_size}" fill="{palette.ink}">
     <title>{title}</title>
-    <rect width="100%" height="100%" fill="#fcfaf4"/>
+    <rect width="100%" height="100%" fill="{palette.paper}"/>
     <text x="{margin}" y="48" font-size="{title_size}" font-weight="bold">{title}</text>
     <text x="{margin}" y="74">{subtitle}</text>
     {staff.draw()}
@@ -72,15 +74,15 @@ fn label_for(forecast: Forecast, mark: Mark) -> List<Row> {
   [Row { words: report.mark_heading(mark) }] + mark.events.map(event => event_row(forecast, event))
 }
 
-// Houses are marked as they are on the maps.
+// Houses and refuges have the same symbols as on the maps.
 fn event_row(forecast: Forecast, event: Event) -> Row {
   words = report.event_line(forecast, event)
   match event {
-    :sudden_flood(_) => Row { words, ink: "#1a56a8", symbol: flood_symbol() }
-    :refuge_lost(_) => Row { words, ink: loss_ink, symbol: lost_refuge_symbol() }
-    :water_beneath(_) => Row { words, symbol: ripple(0, "#68aee0") }
+    :sudden_flood(_) => Row { words, ink: flood_ink, symbol: flood_symbol() }
+    :refuge_lost(_) => Row { words, ink: palette.lost_refuge, symbol: lost_refuge_symbol() }
+    :water_beneath(_) => Row { words, symbol: ripple(0, Band.waist.color) }
     :path_lost(_, _) => Row { words, ink: "#a35a00", symbol: house_symbol(:cut_off, "") }
-    :floor_wet(_) => Row { words, ink: "#c81e2e", symbol: house_symbol(:floor_wet, "") }
+    :floor_wet(_) => Row { words, ink: palette.wet_floor, symbol: house_symbol(:floor_wet, "") }
   }
 }
 
@@ -89,7 +91,7 @@ fn ripple(y: Int, color: Str) -> Html {
 }
 
 fn flood_symbol() -> Html {
-  "<rect x='-10' y='-9' width='20' height='18' rx='3' fill='#1a56a8'/>{ripple(-3, "#ffffff")}{ripple(3, "#ffffff")}"
+  "<rect x='-10' y='-9' width='20' height='18' rx='3' fill='{flood_ink}'/>{ripple(-3, palette.white)}{ripple(3, palette.white)}"
 }
 
 fn Row.width(self) -> Int {
@@ -155,13 +157,13 @@ fn Staff.draw(self) -> Html {
   for count in @scale.low / @scale.step..=@scale.high / @scale.step {
     level = count * @scale.step
     numbers.push(
-      "<path d='M{staff_left - 6} {@y(level)}h24' stroke='{plain_ink}'/><text x='{staff_left - 10}' y='{@y(level) + 5.0}' text-anchor='end'>{level}</text>\n"
+      "<path d='M{staff_left - 6} {@y(level)}h24' stroke='{palette.ink}'/><text x='{staff_left - 10}' y='{@y(level) + 5.0}' text-anchor='end'>{level}</text>\n"
     )
   }
 
   """
     <g><text x="{staff_left + staff_width / 2}" y="{staff_top - 12}" text-anchor="middle">cm</text>
-    <rect x="{staff_left}" y="{staff_top}" width="{staff_width}" height="{@height}" fill="#ffffff" stroke="{plain_ink}"/>
+    <rect x="{staff_left}" y="{staff_top}" width="{staff_width}" height="{@height}" fill="{palette.white}" stroke="{palette.ink}"/>
     {numbers}</g>
     """
 }
