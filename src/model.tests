@@ -184,8 +184,8 @@ pub fn Village.tops(self) -> List<Int> {
   Set.of(heights + floors).keys().sorted()
 }
 
-// The cells where a map marks the refuges that are lost, or those that hold.
-pub fn Village.refuge_marks(self, level: Int, are_lost: Bool) -> List<Int> {
+// The cells where a map has a symbol for the refuges that are lost, or those that hold.
+pub fn Village.refuge_symbols(self, level: Int, are_lost: Bool) -> List<Int> {
   walkable = @walkable(level)
   alike = @refuges().filter(cell => walkable.has(cell) != are_lost)
   alike.filter(cell => region([cell], alike)[0] == cell)

@@ -1,12 +1,14 @@
 import ./helpers { at, flat_ground, forecast_of, written }
 import ./layout { map_width }
+import ./maps {
+  color_for, draw_map, holding, is_on_map, lines_on_map, lost, refuges_on_map, spot_meant, style,
+}
 import ./model
 import ./svg { Picture, Shape, Spot }
+import ./terrain { Step, Terrain }
 
-fn draw(text: Str, level: Height) -> Text { depth_map(forecast_of(text), level) }
-
-test "water is colored by its depth, and a hollow that it can't reach is marked as dry" {
-  svg = draw("river 1,1\n0 0 90 300 20\n0 99 100 300 20", 100)
+test "water is colored by its depth, and a hollow that it can't reach is shown as dry" {
+  svg = draw_map("river 1,1\n0 0 90 300 20\n0 99 100 300 20", 100)
   expect svg.contains("fill='#68aee0' d='M0 0h2v1h-2zM0 1h1v1h-1z'")
   expect svg.contains("fill='#cfeaf7' d='M2 0h1v1h-1zM1 1h1v1h-1z'")
   expect svg.contains("fill='#f6d47c' d='M4 0h1v1h-1zM4 1h1v1h-1z'")
@@ -20,18 +22,18 @@ test "the key says where each band starts" {
 }
 
 test "a flat map of one cell can be drawn, wet or dry" {
-  expect draw("river 1,1\n5", 5).contains("Water covers 0 of 1 cell.")
-  expect draw("river 1,1\n5", 6).contains("Water covers 1 of 1 cell.")
+  expect draw_map("river 1,1\n5", 5).contains("Water covers 0 of 1 cell.")
+  expect draw_map("river 1,1\n5", 6).contains("Water covers 1 of 1 cell.")
 }
 
 test "a title can't break the picture" {
-  expect draw("title <b>&\u{1}\nriver 1,1\n0", 0).contains("<title>&lt;b&gt;&amp;\u{fffd} with")
+  expect draw_map("title <b>&\u{1}\nriver 1,1\n0", 0).contains("<title>&lt;b&gt;&amp;\u{fffd} with")
 }
 
 test "a boardwalk or an embankment turns to dots once the river is above it" {
   text = "river 1,1\n{each("boardwalk", "bank")} 80 2,1 3,1\n0 0 0"
   for (level, dashes) in [(80, "none"), (81, "0.1 7, 0.1 7")] {
-    lines = lines_on_map(Picture.read(draw(text, level)))
+    lines = lines_on_map(Picture.read(draw_map(text, level)))
     expect lines.map(line => line.get("stroke-dasharray")).join(", ") == dashes
     expect lines.all(line => line.get("points") == "420.0,140.0 700.0,140.0")
   }
@@ -45,27 +47,29 @@ test "each house is listed once, with what has happened to it" {
     (150, "path lost"),
     (151, "path lost, floor wet"),
   ] {
-    svg = draw(text, level)
+    svg = draw_map(text, level)
     expect svg.count("Ada") == 1 and svg.contains(">Ada: {ada}<")
     expect svg.contains(">B&amp;B: no path<")
   }
 
-  expect draw(text, 50).contains("Houses with no dry path: 1 of 2. Wet floors: 0.")
-  expect draw(text, 151).contains("Houses with no dry path: 2 of 2. Wet floors: 1.")
+  expect draw_map(text, 50).contains("Houses with no dry path: 1 of 2. Wet floors: 0.")
+  expect draw_map(text, 151).contains("Houses with no dry path: 2 of 2. Wet floors: 1.")
 }
 
-test "a wet floor is marked even if a boardwalk still leads to the house" {
-  svg = draw("river 1,1\nboardwalk 90 1,1 2,1\nhouse 1,1 40 Ada\n0 99", 41)
+test "a wet floor is shown even if a boardwalk still leads to the house" {
+  svg = draw_map("river 1,1\nboardwalk 90 1,1 2,1\nhouse 1,1 40 Ada\n0 99", 41)
   expect svg.contains(">Ada: path dry, floor wet<")
   expect svg.count(Plight.floor_wet.color) == 3  // On the map, in the key and in the list.
 }
 
-test "a refuge's stilts change the houses' marks on a map, and nothing else" {
+test "a refuge's stilts change the houses' symbols on a map, and nothing else" {
   text = "river 1,1\npath 2,1 3,1\nhouse 3,1 500 Ada\n0 50 450\nrefuge 2,1"
-  for level in [50, 401] { expect draw("{text} 400", level) == draw(text, level) }
+  for level in [50, 401] {
+    expect draw_map("{text} 400", level) == draw_map(text, level)
+  }
 
   // The footpath under the refuge is still dotted, and there's no boardwalk.
-  (raised, low) = (draw("{text} 400", 400), draw(text, 400))
+  (raised, low) = (draw_map("{text} 400", 400), draw_map(text, 400))
   expect raised.contains(">Ada: path dry<") and low.contains(">Ada: path lost<")
   expect raised.contains("Houses with no dry path: 0 of 1. Wet floors: 0.")
   expect lines_on_map(Picture.read(raised)).map(style) == lines_on_map(Picture.read(low)).map(style)
@@ -77,39 +81,13 @@ test "a long name is shortened to fit its column" {
   expect shortened("é".repeat(29)) == "é".repeat(27) + "…"
 }
 
-test "a long refuge has one mark on the map, and one in the key" {
-  expect draw("river 1,1\nboardwalk 90 1,1 4,1\n0 0 0 0", 10).count(refuge_symbol().text()) == 2
+test "a long refuge has one symbol on the map, and one in the key" {
+  expect draw_map("river 1,1\nboardwalk 90 1,1 4,1\n0 0 0 0", 10).count(refuge_symbol().text()) == 2
 }
 
-test "a long refuge that runs up to the right has one mark too" {
-  svg = draw("river 1,1\nboardwalk 90 1,3 3,1\n0 0 0\n0 0 0\n0 0 0", 10)
+test "a long refuge that runs up to the right has one symbol too" {
+  svg = draw_map("river 1,1\nboardwalk 90 1,3 3,1\n0 0 0\n0 0 0\n0 0 0", 10)
   expect svg.count(refuge_symbol().text()) == 2
-}
-
-// The tests below read a map as a pupil would, by its key, and compare that with the forecast.
-
-type Step = Int where 0 <= it <= 8
-type Side = Int where 1 <= it <= 5
-
-// Heights go up by 50 cm, and the river is level with one of them or just above it, to make ties.
-data Terrain { width: Side, rows: Side, ground: [Step; 25], river: u8, stage: Step, is_above: Bool }
-
-fn Terrain.level(self) -> Height {
-  50 * @stage + if @is_above { 1 } else { 0 }
-}
-
-fn Terrain.cell(self, spot: u8) -> Int { Int(spot) % (@width * @rows) }
-
-fn Terrain.point(self, spot: u8) -> Point {
-  Point { x: @cell(spot) % @width, y: @cell(spot) / @width }
-}
-
-fn Terrain.place(self, spot: u8) -> Text { written([@point(spot)]) }
-
-fn Terrain.forecast(self, features: Str) -> Forecast {
-  rows =
-    @ground[..@width * @rows].chunks(@width).map(row => row.map(step => "{50 * step}").join(" "))
-  forecast_of("river {@place(@river)}\n{features}\n{rows.join("\n")}")
 }
 
 table words_for_depth(depth: Int) -> Str {
@@ -120,8 +98,6 @@ table words_for_depth(depth: Int) -> Str {
   201..=350 => "201 to 350 cm"
   else      => "over 350 cm"
 }
-
-fn color_for(picture: Picture, words: Str) -> Text { picture.symbol_for(words)[0].get("fill") }
 
 test "each cell is painted once, in the color that the key gives for it" (terrain: Terrain) {
   (forecast, level) = (terrain.forecast(""), terrain.level())
@@ -148,7 +124,7 @@ test "each cell is painted once, in the color that the key gives for it" (terrai
 }
 
 test "the key shows dry land from the color of the lowest to that of the highest" {
-  picture = Picture.read(draw("river 1,1\n0 900", 0))
+  picture = Picture.read(draw_map("river 1,1\n0 900", 0))
   stripes = picture.symbol_for("Dry land, from low to high").sorted_by(stripe => stripe.number("x"))
   expect picture.colors_at(picture.middle(at(0, 0))) == [stripes[0].get("fill")]
   expect picture.colors_at(picture.middle(at(1, 0))) == [stripes[stripes.size - 1].get("fill")]
@@ -157,10 +133,11 @@ test "the key shows dry land from the color of the lowest to that of the highest
 data Home { spot: u8, floor: Step }
 data Way { from: u8, to: u8, deck: Step? }
 
-data Village { terrain: Terrain, homes: List<Home>, ways: List<Way>, names_refuge: Bool }
+// Unlike the slow model's village, this varies in size, and its houses may share a cell.
+data Settlement { terrain: Terrain, homes: List<Home>, ways: List<Way>, names_refuge: Bool }
   where homes.size <= 7, ways.size <= 3
 
-fn Village.forecast(self) -> Forecast {
+fn Settlement.forecast(self) -> Forecast {
   var features = ""
   for way in @ways {
     kind = if way.deck is some(deck) { "boardwalk {50 * deck}" } else { "path" }
@@ -176,7 +153,7 @@ fn Village.forecast(self) -> Forecast {
   @terrain.forecast(features)
 }
 
-// The key's words for a house's mark, and the list's words for what has happened to it.
+// The key's words for a house's symbol, and the list's words for what has happened to it.
 fn words_for_house(outlook: Outlook, level: Int) -> (Text, Text) {
   is_cut_off = level >= (outlook.path_lost else level)
   path = if outlook.path_lost is none {
@@ -191,38 +168,11 @@ fn words_for_house(outlook: Outlook, level: Int) -> (Text, Text) {
   (if is_cut_off { "House with no dry path" } else { "House with a dry path" }, path)
 }
 
-fn is_on_map(shape: Shape) -> Bool {
-  shape.origin.y < F64(map_top + map_height) and shape.origin.x < F64(key_left)
-}
-
 // Where a house's stilts stand, going by its number.
 fn foot_of(number: Shape) -> Spot { Spot { x: number.origin.x, y: number.origin.y + 6.0 } }
 
-// The spot that a symbol stands for, which is its own unless a thin line leads from it to another.
-fn spot_meant(picture: Picture, foot: Spot) -> Spot {
-  for line in picture.all("line").filter(is_on_map) {
-    if line.on_page(line.number("x1"), line.number("y1")).distance_to(foot) < 0.1 {
-      return line.on_page(line.number("x2"), line.number("y2"))
-    }
-  }
-
-  foot
-}
-
-const holding = "Refuge, where the paths lead"
-const lost = "Refuge lost"
-
-// Where the key's mark with this meaning is drawn on the map.
-fn refuges_on_map(picture: Picture, meaning: Str = holding) -> List<Spot> {
-  if not picture.all("text").any(text => text.words == meaning) { return [] }
-  color = color_for(picture, meaning)
-  picture.all("circle")
-    .filter(circle => is_on_map(circle) and circle.get("fill") == color)
-    .map(circle => circle.origin)
-}
-
-// The cells that those marks stand for, in reading order.
-fn marked_cells(picture: Picture, grid: Grid, meaning: Str) -> List<Int> {
+// The cells that those symbols stand for, in reading order.
+fn cells_with_symbol(picture: Picture, grid: Grid, meaning: Str) -> List<Int> {
   middles = List.filled_by(grid.cell_count(), cell => picture.middle_of(cell, grid.width))
   refuges_on_map(picture, meaning)
     .map(foot => {
@@ -272,13 +222,13 @@ fn expect_houses_to_be_shown(forecast: Forecast, level: Height) {
   expect outlooks.is_empty() or picture.all("text").any(text => text.words.ends_with(totals))
 }
 
-test "each house is on its own cell, with its number in the list and the key's mark" (
-  village: Village,
+test "each house is on its own cell, with its number in the list and the key's symbol" (
+  settlement: Settlement,
 ) {
-  expect_houses_to_be_shown(village.forecast(), village.terrain.level())
+  expect_houses_to_be_shown(settlement.forecast(), settlement.terrain.level())
 }
 
-test "the houses' marks change as the river rises" {
+test "the houses' symbols change as the river rises" {
   text = """
     river 1,1
     path 2,1 4,1 4,2
@@ -294,13 +244,14 @@ test "the houses' marks change as the river rises" {
 
 test "on a fine map, a house with a wet floor isn't hidden behind its neighbor" {
   text = "river 1,1\nhouse 1,70 5 Wet\nhouse 1,71 90 Dry\n" + "0\n".repeat(140)
-  [wet, dry] = numbers_on_map(Picture.read(draw(text, 10))) else panic("there aren't two houses")
+  [wet, dry] =
+    numbers_on_map(Picture.read(draw_map(text, 10))) else panic("there aren't two houses")
   expect wet.origin.distance_to(dry.origin) >= 22.0
 }
 
 test "houses that share a cell at the map's edge stay out of the key" {
   houses = List.filled_by(5, at => "house 210,1 90 Door {at}\n").join("")
-  numbers = numbers_on_map(Picture.read(draw("river 1,1\n{houses}" + "0 ".repeat(210), 10)))
+  numbers = numbers_on_map(Picture.read(draw_map("river 1,1\n{houses}" + "0 ".repeat(210), 10)))
   expect numbers.size == 5 and numbers.all(number => number.origin.x <= F64(map_left + map_width))
 }
 
@@ -344,7 +295,7 @@ test "in a crowd, each symbol is in full view on the map, and shows where it bel
 
 test "a house that there's no room for is still drawn, under the others" {
   houses = List.filled_by(90, at => "house 1,1 90 Door {at}\n").join("")
-  numbers = numbers_on_map(Picture.read(draw("river 1,1\n{houses}0", 10)))
+  numbers = numbers_on_map(Picture.read(draw_map("river 1,1\n{houses}0", 10)))
   expect numbers.size == 90 and Set.of(numbers.map(number => copy number.words)).size == 90
   expect numbers.last_where(number => number.origin == numbers[0].origin)?.words == "1"
 }
@@ -356,7 +307,7 @@ test "the key has the pink line only when a house or a refuge was moved" {
     ("house 1,1 9 Bo", 1),
     ("path 1,1", 1),
   ] {
-    svg = draw("river 1,1\nhouse 1,1 9 Ada\n{neighbor}\n0 0", 5)
+    svg = draw_map("river 1,1\nhouse 1,1 9 Ada\n{neighbor}\n0 0", 5)
     expect svg.count("From a crowded symbol to its place") == moved
     expect Picture.read(svg).all("line").size == 2 * moved
   }
@@ -367,7 +318,7 @@ test "the key gives each of its colors one meaning" {
   expect Set.of(Pen.all.map(pen => "{pen.color}")).size == Pen.all.size
 }
 
-test "each stretch of lost or holding refuges has its own mark, on its first cell" (
+test "each stretch of lost or holding refuges has its own symbol, on its first cell" (
   village: model.Village,
   stage: u8,
 ) {
@@ -375,17 +326,17 @@ test "each stretch of lost or holding refuges has its own mark, on its first cel
   top = village.tops()[Int(stage) % village.tops().size]
   for level in [top, top + 1] {
     picture = Picture.read(depth_map(forecast, level))
-    red = village.refuge_marks(level, are_lost: true)
-    expect marked_cells(picture, forecast.plain.grid, lost) == red
-    expect marked_cells(picture, forecast.plain.grid, holding)
-      == village.refuge_marks(level, are_lost: false)
+    red = village.refuge_symbols(level, are_lost: true)
+    expect cells_with_symbol(picture, forecast.plain.grid, lost) == red
+    expect cells_with_symbol(picture, forecast.plain.grid, holding)
+      == village.refuge_symbols(level, are_lost: false)
     expect picture.all("text").count(text => text.words == lost) == min(red.size, 1)
   }
 }
 
-test "in a crowd with no room, no lost refuge is hidden under a green mark" {
+test "in a crowd with no room, no lost refuge is hidden under a green symbol" {
   refuges = List.filled_by(840, at => "refuge {at + 1},1 {at % 2 * 50}\n").join("")
-  picture = Picture.read(draw("river 1,1\npath 1,1 840,1\n{refuges}" + "0 ".repeat(840), 10))
+  picture = Picture.read(draw_map("river 1,1\npath 1,1 840,1\n{refuges}" + "0 ".repeat(840), 10))
   expect refuges_on_map(picture, lost).size == 420 and refuges_on_map(picture).size == 420
 
   green = color_for(picture, holding)
@@ -397,7 +348,7 @@ test "in a crowd with no room, no lost refuge is hidden under a green mark" {
   }
 }
 
-test "a drowned refuge is crossed out, and the dry one beside it has its own mark" {
+test "a drowned refuge is crossed out, and the dry one beside it has its own symbol" {
   forecast = forecast_of("river 1,1\npath 2,1 3,1\nrefuge 2,1\nrefuge 3,1 500\n0 50 50")
   cases: List<(Height, List<Int>, List<Int>)> = [
     (50, [1], []),
@@ -408,25 +359,17 @@ test "a drowned refuge is crossed out, and the dry one beside it has its own mar
   ]
   for (level, green, red) in cases {
     svg = depth_map(forecast, level)
-    expect marked_cells(Picture.read(svg), forecast.plain.grid, holding) == green
-    expect marked_cells(Picture.read(svg), forecast.plain.grid, lost) == red
+    expect cells_with_symbol(Picture.read(svg), forecast.plain.grid, holding) == green
+    expect cells_with_symbol(Picture.read(svg), forecast.plain.grid, lost) == red
     expect svg.count(lost) == red.size
   }
 }
 
-test "with no refuge named, the mark is on the hill and not on the bridge" {
-  picture = Picture.read(draw("river 1,1\nboardwalk 500 1,1 2,1\npath 2,1 4,1\n0 50 100 300", 60))
-  [mark] = refuges_on_map(picture) else panic("there isn't one refuge")
-  expect mark.distance_to(picture.middle(at(3, 0))) < 0.1
-}
-
-// How a line looks, whatever its course.
-fn style(line: Shape) -> List<Text> {
-  ["stroke", "stroke-width", "stroke-dasharray", "fill"].map(name => line.get(name))
-}
-
-fn lines_on_map(picture: Picture) -> List<Shape> {
-  picture.all("polyline").filter(line => is_on_map(line))
+test "with no refuge named, the symbol is on the hill and not on the bridge" {
+  picture =
+    Picture.read(draw_map("river 1,1\nboardwalk 500 1,1 2,1\npath 2,1 4,1\n0 50 100 300", 60))
+  [symbol] = refuges_on_map(picture) else panic("there isn't one refuge")
+  expect symbol.distance_to(picture.middle(at(3, 0))) < 0.1
 }
 
 const under_water = "Any of those, under water"
@@ -606,14 +549,14 @@ test "on a fine map, a path on an embankment is solid until the water tops it" {
 test "a dry boardwalk is solid, whether a path along it comes before or after" {
   lines = each("boardwalk 300 1,1 5,1\npath 1,1 5,1", "path 1,1 5,1\nboardwalk 300 1,1 5,1")
   picture =
-    Picture.read(draw("river 1,1\n{lines}\nrefuge 5,1\nhouse 1,1 400 Weaver\n0 0 0 0 0", 200))
+    Picture.read(draw_map("river 1,1\n{lines}\nrefuge 5,1\nhouse 1,1 400 Weaver\n0 0 0 0 0", 200))
   for spot in spots_along(picture.middle(at(0, 0)), picture.middle(at(4, 0)), 20) {
     expect meanings_at(drawn_lines(picture), spot).last() == "Boardwalk or bridge"
   }
 }
 
 test "a path is dotted in the river, and solid behind a ridge" {
-  picture = Picture.read(draw("river 1,1\npath 1,1 3,1\n0 300 0", 100))
+  picture = Picture.read(draw_map("river 1,1\npath 1,1 3,1\n0 300 0", 100))
   for cell, meaning in [under_water, "Footpath", "Footpath"] {
     expect meanings_at(drawn_lines(picture), picture.middle(at(cell, 0))).join(", ") == meaning
   }
@@ -622,21 +565,21 @@ test "a path is dotted in the river, and solid behind a ridge" {
 test "a path has a dot where just one of its cells is wet, however small that is" {
   width = each(5, 300, 1500)
   row = List.filled_by(width, x => if x == width / 2 { "0" } else { "90" }).join(" ")
-  picture = Picture.read(draw("river {width / 2 + 1},1\npath 1,1 {width},1\n{row}", 10))
+  picture = Picture.read(draw_map("river {width / 2 + 1},1\npath 1,1 {width},1\n{row}", 10))
   expect meanings_at(drawn_lines(picture), picture.middle(at(width / 2, 0))).join(", ")
     == under_water
 }
 
 test "a path along a diagonal ridge has a dot at each corner where it needs a wet cell" {
   course = each("1,1 2,2", "2,2 1,1")
-  picture = Picture.read(draw("river 2,1\npath {course}\n90 0\n90 90", 10))
+  picture = Picture.read(draw_map("river 2,1\npath {course}\n90 0\n90 90", 10))
   corner = picture.middle(at(0, 0)).towards(picture.middle(at(1, 1)), 0.5)
   expect meanings_at(drawn_lines(picture), corner).join(", ") == under_water
 }
 
 test "every line is drawn, over the ground and under the houses, with paths on top of banks" {
   lines = "path 1,1 2,1\nbank 50 1,1 2,1\nboardwalk 70 1,2 2,2\nbank 60 2,2\npath 1,1 1,2"
-  picture = Picture.read(draw("river 1,1\n{lines}\nhouse 1,1 90 Ada\n0 0\n0 0", 0))
+  picture = Picture.read(draw_map("river 1,1\n{lines}\nhouse 1,1 90 Ada\n0 0\n0 0", 0))
   expect lines_on_map(picture).map(line => line.get("stroke"))
     == [Pen.bank, :bank, :path, :path, :boardwalk].map(pen => "{pen.color}")
 

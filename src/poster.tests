@@ -115,7 +115,7 @@ test "a lost refuge is red and crossed out, with none of a safe refuge's green" 
   expect not draw(forecast, marks.find(forecast)).contains(safe[0].get("fill"))
 }
 
-test "the maps give a lost refuge the poster's mark" {
+test "the maps give a lost refuge the poster's symbol" {
   forecast = forecast_of("river 1,1\npath 2,1\n0 50")
   on_map = Picture.read(picture.depth_map(forecast, 51)).symbol_for("Refuge lost")
   expect on_map.map(shape => copy shape.tag)

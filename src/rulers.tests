@@ -1,10 +1,10 @@
-import ./helpers { flat_ground, forecast_of }
-import ./picture
+import ./helpers { flat_ground }
+import ./maps { draw_map }
 import ./svg { Picture, Shape }
 
-fn flat_map(width: Size, height: Size, houses: Str = "") -> Picture {
+fn map_of_flat_plain(width: Size, height: Size, houses: Str = "") -> Picture {
   text = "river 1,1\n{houses}" + flat_ground(width, height)
-  Picture.read(picture.depth_map(forecast_of(text), 0))
+  Picture.read(draw_map(text, 0))
 }
 
 fn numbers_with_tick(map: Picture, tick: Str) -> List<Shape> {
@@ -13,7 +13,7 @@ fn numbers_with_tick(map: Picture, tick: Str) -> List<Shape> {
 
 test "each number is at the edge of the map, by the middle of its own column or row" {
   (width, height) = each((1, 1), (7, 4), (60, 40), (3, 140), (2000, 1), (1, 2000), (300, 200))
-  map = flat_map(width, height)
+  map = map_of_flat_plain(width, height)
   ground = map.ground()
   (columns, rows) = (numbers_with_tick(map, "M0 0v"), numbers_with_tick(map, "M0 0h"))
   expect not columns.is_empty() and not rows.is_empty()
@@ -31,7 +31,7 @@ test "each number is at the edge of the map, by the middle of its own column or 
 
 test "the numbers stand clear of a crowd that spills off the plain" {
   (width, height) = each((3, 140), (210, 3), (200, 140))
-  map = flat_map(
+  map = map_of_flat_plain(
     width,
     height,
     List.filled_by(9, at => "house {width},{height} 9 Door {at}\n").join(""),
@@ -52,7 +52,7 @@ test "the numbers stand clear of a crowd that spills off the plain" {
 test "there's a clear gap between the columns' numbers and the list of houses" {
   // The first is the example's size. The crowd can push the numbers down.
   (width, height) = each((60, 40), (3, 140), (210, 135))
-  map = flat_map(
+  map = map_of_flat_plain(
     width,
     height,
     List.filled_by(9, at => "house {width},{height} 9 Door {at}\n").join(""),
