@@ -5,7 +5,8 @@ import ./course { Course }
 import ./crowding
 import ./gaps
 import ./gauge
-import ./grid { Grid, Point }
+import ./grid { Grid }
+import ./ground
 import ./houses { Forecast, Outlook }
 import ./layout {
   cell_size, center, key_left, list_top, map_height, map_left, map_top, page_width, spot_at,
@@ -87,7 +88,7 @@ fn landscape(forecast: Forecast, cells: [Shade], level: Height) -> Html {
 
   // The embankments' pen may be wider than a gap, so the ground there is painted again on top.
   hidden = gaps.find(flood, plain.banks, level, cell_size(grid), Pen.bank.width)
-  "{paint_all(grid, cells)}{stack(banks)}{repaint(grid, cells, hidden)}{stack(footpaths)}"
+  "{ground.paint_all(grid, cells)}{stack(banks)}{ground.repaint(grid, cells, hidden)}{stack(footpaths)}"
 }
 
 // A part of a line, which has no pen if it's under water.
@@ -228,45 +229,6 @@ fn house_summary(outlooks: [Outlook], level: Height) -> Text {
 fn summary(cells: [Shade]) -> Text {
   wet = cells.count(shade => shade is :water(_))
   "Water covers {wet.with_commas()} of {cells.size.with_noun("cell", "cells")}."
-}
-
-// Draws the cells, with a rectangle for each run of cells in a row.
-fn paint_all(grid: Grid, cells: [Shade]) -> List<Html> {
-  var outlines = Map<Text, Text>()
-  for y in 0..grid.height {
-    var x = 0
-    for run in cells[y * grid.width..(y + 1) * grid.width].chunks_by(shade => shade) {
-      outlines.get_or_insert(run[0].color(), "").add(rectangle(x, y, run.size))
-      x += run.size
-    }
-  }
-
-  paint(grid, outlines)
-}
-
-// Draws these cells again, or the bare page for any that are off the map.
-fn repaint(grid: Grid, cells: [Shade], places: [Point]) -> List<Html> {
-  var outlines = Map<Text, Text>()
-  for place in places {
-    color = if grid.has(place) { cells[grid.cell_at(place)].color() } else { palette.paper }
-    outlines.get_or_insert(color, "").add(rectangle(place.x, place.y, 1))
-  }
-
-  paint(grid, outlines)
-}
-
-fn rectangle(x: Int, y: Int, width: Int) -> Text { "M{x} {y}h{width}v1h-{width}z" }
-
-// Draws one path for each color.
-fn paint(grid: Grid, outlines: Map<Text, Text>) -> List<Html> {
-  var paths = List<Html>()
-  for color, outline in outlines {
-    paths.push(
-      "<path transform='scale({cell_size(grid)})' shape-rendering='crispEdges' fill='{color}' d='{outline}'/>\n"
-    )
-  }
-
-  paths
 }
 
 fn key(numbers: Rulers, markers: [Marker], has_leaders: Bool) -> List<Html> {
