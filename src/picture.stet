@@ -1,25 +1,21 @@
 // Draws a depth map as SVG.
 import markup
 import unicode
-import ./course { Course }
 import ./crowding
 import ./gaps
 import ./gauge
-import ./grid { Grid }
 import ./ground
 import ./houses { Forecast, Outlook }
-import ./layout {
-  cell_size, center, key_left, list_top, map_height, map_left, map_top, page_width, spot_at,
-}
+import ./layout { cell_size, center, key_left, list_top, map_height, map_left, map_top, page_width }
 import ./lettering { size_to_fit }
 import ./palette
-import ./plain { Height, Line }
+import ./plain { Height }
 import ./refuges { Marker }
 import ./rulers { Rulers }
 import ./shades { Band, Shade }
+import ./strokes { Pen, dots }
 import ./symbols { Plight, house_symbol, lost_refuge_symbol, plight_of, refuge_symbol }
 import ./tenths
-import ./walking { footpaths_wet_from }
 
 const row_height = 24
 
@@ -29,15 +25,6 @@ const max_name_chars = 28
 
 // The room for the words beside a symbol, in the list of houses.
 const label_width = list_column_width - 40
-
-// How each kind of line is drawn. The width and dashes are in pixels.
-table Pen   | color: Str    | width: F64 | dashes: Str {
-  bank      | "#9c7a50"     | 8.0        | "none"
-  path      | "#3b2c1e"     | 2.0        | "none"
-  boardwalk | "#7d3c98"     | 5.0        | "none"
-  dot       | palette.white | 2.2        | "0.1 7"
-  dot_rim   | "#27496b"     | 4.0        | "0.1 7"
-}
 
 pub fn depth_map(forecast: Forecast, level: Height) -> Text {
   plain = forecast.plain
@@ -68,59 +55,15 @@ pub fn depth_map(forecast: Forecast, level: Height) -> Text {
   page.xml()
 }
 
+// The ground and the lines on it, from the bottom layer up.
 fn landscape(forecast: Forecast, cells: [Shade], level: Height) -> Html {
   (plain, flood, grid) = (forecast.plain, forecast.flood, forecast.plain.grid)
-  banks = plain.banks.flat_map(bank => {
-    strokes(grid, bank.line, :bank, cell => level < flood.wet_from(cell))
-  })
-
-  // The highest footpath in a cell counts for all of them, as it does for walkers.
-  wet_from = footpaths_wet_from(flood, plain.footpaths)
-  footpaths = plain.footpaths.flat_map(footpath => {
-    pen = if footpath.deck is none { Pen.path } else { Pen.boardwalk }
-    strokes(
-      grid,
-      footpath.line,
-      pen,
-      cell => level < (wet_from[cell] else panic("it has a footpath")),
-    )
-  })
+  banks = strokes.draw_banks(flood, plain.banks, level)
+  footpaths = strokes.draw_footpaths(flood, plain.footpaths, level)
 
   // The embankments' pen may be wider than a gap, so the ground there is painted again on top.
   hidden = gaps.find(flood, plain.banks, level, cell_size(grid), Pen.bank.width)
-  "{ground.paint_all(grid, cells)}{stack(banks)}{ground.repaint(grid, cells, hidden)}{stack(footpaths)}"
-}
-
-// A part of a line, which has no pen if it's under water.
-data Stroke { pen: Pen?, points: Text }
-
-// A line turns to dots where it's under water. That goes by the cells that it runs through, and not
-// by those that the pen spills onto.
-fn strokes(grid: Grid, line: Line, pen: Pen, is_dry: fn(Int) -> Bool) -> List<Stroke> {
-  course = Course.of(grid, line)
-  course.runs(is_dry).map(run => {
-    // A pen's round tip stops a pixel short of the next run.
-    width = if run.is_dry { pen.width } else { Pen.dot_rim.width }
-    corners = course.corners(run, clearance: (width / 2.0 + 1.0) / cell_size(grid))
-    Stroke {
-      pen: if run.is_dry { pen } else { none },
-      points: corners.map(corner => spot_at(grid, corner).coordinates()).join(" "),
-    }
-  })
-}
-
-// Dots go under all that's dry, and a path goes under a boardwalk, whatever the survey's order.
-fn stack(parts: [Stroke]) -> List<Html> {
-  parts
-    .sorted_by(part => (part.pen is not none, part.pen == :boardwalk))
-    .map(part => if part.pen is some(pen) { pen.draw(part.points) } else { dots(part.points) })
-}
-
-// White dots with a dark rim show on every depth of water.
-fn dots(points: Str) -> Html { "{Pen.dot_rim.draw(points)}{Pen.dot.draw(points)}" }
-
-fn Pen.draw(self, points: Str) -> Html {
-  "<polyline points='{points}' fill='none' stroke='{@color}' stroke-width='{@width}' stroke-dasharray='{@dashes}' stroke-linecap='round' stroke-linejoin='round'/>\n"
+  "{ground.paint_all(grid, cells)}{banks}{ground.repaint(grid, cells, hidden)}{footpaths}"
 }
 
 // The houses and refuges, and the new spots of any that were moved aside.
