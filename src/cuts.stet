@@ -127,12 +127,12 @@ fn Lanes.steps(self) -> List<Step> {
   claim every step: Step { result.has(step) == is_step(self, step.from, step.to) }
 
   var steps = List<Step>()
-  for from, mark in @lost_from {
+  for from, threshold in @lost_from {
     invariant every step: Step {
       steps.has(step) == (step.from < from and is_step(self, step.from, step.to))
     }
 
-    lost = mark else continue
+    lost = threshold else continue
     for neighbor in @grid.neighbors(from) {
       if neighbor is some(to) and @lost_from[to] is some(next_lost) and next_lost <= lost {
         steps.push(Step { from, to })

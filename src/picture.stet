@@ -3,7 +3,6 @@ import markup
 import unicode
 import ./crowding
 import ./gaps
-import ./gauge
 import ./ground
 import ./houses { Forecast, Outlook }
 import ./layout { cell_size, center, key_left, list_top, map_height, map_left, map_top, page_width }
@@ -13,6 +12,7 @@ import ./plain { Height }
 import ./refuges { Marker }
 import ./rulers { Rulers }
 import ./shades { Band, Shade }
+import ./staff
 import ./strokes { Pen, dots }
 import ./symbols { Plight, house_symbol, lost_refuge_symbol, plight_of, refuge_symbol }
 import ./tenths
@@ -46,7 +46,7 @@ pub fn depth_map(forecast: Forecast, level: Height) -> Text {
     {numbers.draw()}
     {symbols.drawing}
     </g>
-    <g transform="translate({map_left - 24} {map_top})">{gauge.draw(forecast, level, map_height)}</g>
+    <g transform="translate({map_left - 24} {map_top})">{staff.draw(forecast, level, map_height)}</g>
     {key(numbers, markers, has_leaders: not symbols.moved.is_empty())}
     {house_list(forecast.outlooks, level)}
     </svg>

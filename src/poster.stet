@@ -1,11 +1,11 @@
 // Draws the poster of the gauge as SVG.
 import markup
-import ./gauge { Scale }
 import ./houses { Forecast }
 import ./lettering { room_for }
 import ./marks { Event, Mark }
 import ./palette
 import ./report
+import ./scale { Scale }
 import ./shades { Band }
 import ./symbols { house_symbol, lost_refuge_symbol }
 

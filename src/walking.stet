@@ -37,80 +37,87 @@ pub spec fn can_walk(flood: Flood, plain: Plain, refuges: [Int], cell: Int, leve
   }
 }
 
-pub spec fn is_below(level: Int, mark: Int?) -> Bool { mark is some(known) and level < known }
+// A cell's threshold is the lowest river level at which something happens to it, such as getting
+// wet. It's none if the cell has no footpath to lose.
+pub spec fn is_below(level: Int, threshold: Int?) -> Bool {
+  threshold is some(known) and level < known
+}
 
 // For each cell, the lowest level at which all of its footpaths are wet, and any refuge's floor
 // too. That's none if it has no footpath.
 pub fn wet_underfoot_from(flood: Flood, plain: Plain) -> List<Int?> {
   claim result.size == flood.surface.size
-  claim every cell, mark in result { (mark is not none) == is_paved(plain.footpaths, cell) }
-  claim every mark in result {
-    if mark is some(known) { known > lowest_height }
+  claim every cell, threshold in result {
+    (threshold is not none) == is_paved(plain.footpaths, cell)
   }
 
-  claim every cell, mark in result {
+  claim every threshold in result {
+    if threshold is some(known) { known > lowest_height }
+  }
+
+  claim every cell, threshold in result {
     every level: Int {
-      is_below(level, mark) == is_dry_underfoot(flood, plain, cell, level)
+      is_below(level, threshold) == is_dry_underfoot(flood, plain, cell, level)
     }
   }
 
-  var marks = footpaths_wet_from(flood, plain.footpaths)
-  spec on_footpaths = marks
+  var thresholds = footpaths_wet_from(flood, plain.footpaths)
+  spec on_footpaths = thresholds
   for at, refuge in plain.refuges {
-    invariant every cell, mark in marks {
-      (mark is none) == (on_footpaths[cell] is none) and every level: Int {
-        is_below(level, mark)
+    invariant every cell, threshold in thresholds {
+      (threshold is none) == (on_footpaths[cell] is none) and every level: Int {
+        is_below(level, threshold)
           == (is_below(level, on_footpaths[cell])
-            or (mark is not none
+            or (threshold is not none
               and any done in plain.refuges[..at] { has_dry_floor(flood, done, cell, level) }))
       }
     }
 
     floor = refuge.floor else continue
     cell = flood.grid.cell_at(refuge.place)
-    mark = marks[cell] else panic("a refuge is on a footpath")
-    marks[cell] = max(mark, flood.covers_from(cell, floor))
+    threshold = thresholds[cell] else panic("a refuge is on a footpath")
+    thresholds[cell] = max(threshold, flood.covers_from(cell, floor))
   }
 
-  marks
+  thresholds
 }
 
 // For each cell, the lowest level at which all of its footpaths are wet, or none if it has none.
 pub fn footpaths_wet_from(flood: Flood, footpaths: [Footpath]) -> List<Int?> {
   claim result.size == flood.surface.size
-  claim every cell, mark in result { (mark is not none) == is_paved(footpaths, cell) }
-  claim every mark in result {
-    if mark is some(known) { known > lowest_height }
+  claim every cell, threshold in result { (threshold is not none) == is_paved(footpaths, cell) }
+  claim every threshold in result {
+    if threshold is some(known) { known > lowest_height }
   }
 
-  claim every cell, mark in result {
+  claim every cell, threshold in result {
     every level: Int {
-      is_below(level, mark)
+      is_below(level, threshold)
         == any footpath in footpaths { keeps_feet_dry(flood, footpath, cell, level) }
     }
   }
 
-  var marks: List<Int?> = List.filled(flood.surface.size, none)
-  for footpath in footpaths { add_footpath(edit marks, flood, footpath) }
+  var thresholds: List<Int?> = List.filled(flood.surface.size, none)
+  for footpath in footpaths { add_footpath(edit thresholds, flood, footpath) }
 
-  marks
+  thresholds
 }
 
-fn add_footpath(edit marks: List<Int?>, flood: Flood, footpath: Footpath) {
-  require marks.size == flood.surface.size
-  claim marks.size == old marks.size
-  claim every cell, mark in marks {
+fn add_footpath(edit thresholds: List<Int?>, flood: Flood, footpath: Footpath) {
+  require thresholds.size == flood.surface.size
+  claim thresholds.size == old thresholds.size
+  claim every cell, threshold in thresholds {
     every level: Int {
-      is_below(level, mark)
-        == (is_below(level, (old marks)[cell]) or keeps_feet_dry(flood, footpath, cell, level))
+      is_below(level, threshold)
+        == (is_below(level, (old thresholds)[cell]) or keeps_feet_dry(flood, footpath, cell, level))
     }
   }
 
   for at, cell in footpath.line.cells {
-    invariant every other, mark in marks {
+    invariant every other, threshold in thresholds {
       every level: Int {
-        is_below(level, mark)
-          == (is_below(level, (old marks)[other])
+        is_below(level, threshold)
+          == (is_below(level, (old thresholds)[other])
             or (footpath.line.cells[..at].has(other)
               and keeps_feet_dry(flood, footpath, other, level)))
       }
@@ -122,7 +129,7 @@ fn add_footpath(edit marks: List<Int?>, flood: Flood, footpath: Footpath) {
       flood.wet_from(cell)
     }
 
-    marks[cell] = max(marks[cell] else wet_from, wet_from)
+    thresholds[cell] = max(thresholds[cell] else wet_from, wet_from)
   }
 }
 
@@ -130,24 +137,24 @@ fn add_footpath(edit marks: List<Int?>, flood: Flood, footpath: Footpath) {
 // footpath joins it to one.
 pub fn cut_off_from(flood: Flood, plain: Plain, refuges: [Int]) -> List<Int?> {
   claim result.size == flood.surface.size
-  claim every cell, mark in result {
+  claim every cell, threshold in result {
     every level: Int {
-      is_below(level, mark) == can_walk(flood, plain, refuges, cell, level)
+      is_below(level, threshold) == can_walk(flood, plain, refuges, cell, level)
     }
   }
 
   // A walk is as good as the cell on it that floods first, so a low level is a high cost.
   costs = negated(wet_underfoot_from(flood, plain))
-  marks = negated(search.least_costs(flood.grid, costs, refuges))
-  prove every cell, mark in marks {
+  thresholds = negated(search.least_costs(flood.grid, costs, refuges))
+  prove every cell, threshold in thresholds {
     every level: Int {
-      is_below(level, mark) == can_walk(flood, plain, refuges, cell, level)
+      is_below(level, threshold) == can_walk(flood, plain, refuges, cell, level)
     }
   } by {
     walks_are_routes(flood, plain, costs, refuges, cell, level)
   }
 
-  marks
+  thresholds
 }
 
 proof fn walks_are_routes(
@@ -272,18 +279,18 @@ pub fn refuge_cells(plain: Plain, flood: Flood) -> List<Int> {
     return plain.refuges.map(refuge => plain.grid.cell_at(refuge.place))
   }
 
-  marks = reached_from(flood, plain.footpaths)
-  refuges = peaks(flood.grid, marks)
-  prove every cell in 0..marks.size {
-    is_peak(flood.grid, marks, cell) == is_reached_last(flood, plain.footpaths, cell)
+  thresholds = reached_from(flood, plain.footpaths)
+  refuges = peaks(flood.grid, thresholds)
+  prove every cell in 0..thresholds.size {
+    is_peak(flood.grid, thresholds, cell) == is_reached_last(flood, plain.footpaths, cell)
   } by {
-    peaks_are_reached_last(flood, plain.footpaths, marks, cell)
+    peaks_are_reached_last(flood, plain.footpaths, thresholds, cell)
   }
 
-  prove every cell in 0..marks.size {
+  prove every cell in 0..thresholds.size {
     if is_paved(plain.footpaths, cell) { can_walk(flood, plain, refuges, cell, lowest_height) }
   } by {
-    walk_from_peak(flood, plain, marks, refuges, cell)
+    walk_from_peak(flood, plain, thresholds, refuges, cell)
   }
 
   refuges
@@ -291,7 +298,7 @@ pub fn refuge_cells(plain: Plain, flood: Flood) -> List<Int> {
 
 // For each cell on a footpath, the lowest level at which water reaches it, even under a deck.
 fn reached_from(flood: Flood, footpaths: [Footpath]) -> List<Int?> {
-  claim are_marks_of(flood, footpaths, result)
+  claim are_thresholds_of(flood, footpaths, result)
 
   var is_on_path = List.filled(flood.surface.size, false)
   cells = footpaths.flat_map(footpath => copy footpath.line.cells)
@@ -306,22 +313,22 @@ fn reached_from(flood: Flood, footpaths: [Footpath]) -> List<Int?> {
   })
 }
 
-// The cells with the highest mark in each network, where cells that have a mark and share an edge
-// are in the same network.
-fn peaks(grid: Grid, marks: [Int?]) -> List<Int> {
-  require marks.size == grid.cell_count()
-  claim every cell: Int { result.has(cell) == is_peak(grid, marks, cell) }
+// The cells with the highest threshold in each network, where cells that have a threshold and share
+// an edge are in the same network.
+fn peaks(grid: Grid, thresholds: [Int?]) -> List<Int> {
+  require thresholds.size == grid.cell_count()
+  claim every cell: Int { result.has(cell) == is_peak(grid, thresholds, cell) }
 
-  var found = List<Int>(), is_done = List.filled(marks.size, false)
-  for first, mark in marks {
-    invariant every cell in 0..first { marks[cell] is none or is_done[cell] }
+  var found = List<Int>(), is_done = List.filled(thresholds.size, false)
+  for first, threshold in thresholds {
+    invariant every cell in 0..first { thresholds[cell] is none or is_done[cell] }
     invariant every cell: Int {
-      found.has(cell) == (is_peak(grid, marks, cell) and is_done.get(cell) == true)
+      found.has(cell) == (is_peak(grid, thresholds, cell) and is_done.get(cell) == true)
     }
 
-    if mark is none or is_done[first] { continue }
-    network = network_of(grid, marks, first)
-    found.append(peaks_of(proof_only(grid), marks, proof_only(first), network))
+    if threshold is none or is_done[first] { continue }
+    network = network_of(grid, thresholds, first)
+    found.append(peaks_of(proof_only(grid), thresholds, proof_only(first), network))
     spec before = is_done
     for at, cell in network {
       invariant every other, done in is_done { done == (before[other] or network[..at].has(other)) }
@@ -333,47 +340,51 @@ fn peaks(grid: Grid, marks: [Int?]) -> List<Int> {
   found
 }
 
-// The cells with the highest mark in one network.
+// The cells with the highest threshold in one network.
 fn peaks_of(
   grid: ProofOnly<Grid>,
-  marks: [Int?],
+  thresholds: [Int?],
   first: ProofOnly<Int>,
   network: [Int],
 ) -> List<Int> {
-  proved require is_network(grid, marks, first, network)
+  proved require is_network(grid, thresholds, first, network)
   claim every cell: Int {
-    result.has(cell) == (network.has(cell) and is_peak(grid, marks, cell))
+    result.has(cell) == (network.has(cell) and is_peak(grid, thresholds, cell))
   }
 
-  last = network.filter_map(cell => marks[cell]).max()
-  prove every cell in network { (marks[cell] == last) == is_peak(grid, marks, cell) } by {
-    same_network(grid, marks, first, network, cell)
+  last = network.filter_map(cell => thresholds[cell]).max()
+  prove every cell in network {
+    (thresholds[cell] == last) == is_peak(grid, thresholds, cell)
+  } by {
+    same_network(grid, thresholds, first, network, cell)
   }
 
-  network.filter(cell => marks[cell] == last)
+  network.filter(cell => thresholds[cell] == last)
 }
 
-fn network_of(grid: Grid, marks: [Int?], first: Size) -> List<Int> {
-  require marks.size == grid.cell_count(), first < marks.size, marks[first] is not none
-  claim is_network(grid, marks, first, result)
+fn network_of(grid: Grid, thresholds: [Int?], first: Size) -> List<Int> {
+  require thresholds.size == grid.cell_count(),
+    first < thresholds.size,
+    thresholds[first] is not none
+  claim is_network(grid, thresholds, first, result)
 
-  network = graph.reachable([Int(first)], cell => marked_neighbors(grid, marks, cell)).keys()
-  prove is_searched(grid, marks, first, network)
-  prove every cell in network { is_marked(marks, cell) }
-  prove every cell in network { marked_neighbors(grid, marks, cell) returns _ }
+  network = graph.reachable([Int(first)], cell => linked_neighbors(grid, thresholds, cell)).keys()
+  prove is_searched(grid, thresholds, first, network)
+  prove every cell in network { has_threshold(thresholds, cell) }
+  prove every cell in network { linked_neighbors(grid, thresholds, cell) returns _ }
   prove every cell in network {
-    every next in marked_neighbors(grid, marks, cell) { network.has(next) }
+    every next in linked_neighbors(grid, thresholds, cell) { network.has(next) }
   }
 
-  proof search_finds_network(grid, marks, first, network)
+  proof search_finds_network(grid, thresholds, first, network)
   network
 }
 
-fn marked_neighbors(grid: Grid, marks: [Int?], cell: Int) -> List<Int> {
-  require marks.size == grid.cell_count(), 0 <= cell < marks.size
+fn linked_neighbors(grid: Grid, thresholds: [Int?], cell: Int) -> List<Int> {
+  require thresholds.size == grid.cell_count(), 0 <= cell < thresholds.size
   claim every next: Int {
-    result.has(next) == (is_marked(marks, next) and share_edge(grid, cell, next))
+    result.has(next) == (has_threshold(thresholds, next) and share_edge(grid, cell, next))
   }
 
-  grid.neighbors(cell).filter_map(next => next).filter(next => marks[next] is not none)
+  grid.neighbors(cell).filter_map(next => next).filter(next => thresholds[next] is not none)
 }

@@ -22,7 +22,7 @@ test "the map's gauge reads the river's level" (level: Height, floor: Height) {
   [staff, water, _] = parts.filter(part => part.tag.name == "rect") else panic("there's no staff")
   numbers = parts.filter(part => part.tag.name == "text")
   (low, high) = (numbers[0].value(), numbers[numbers.size - 1].value())
-  expect 2 <= numbers.size <= max_steps + 1 and low <= F64(level) < high
+  expect 2 <= numbers.size <= scale.max_steps + 1 and low <= F64(level) < high
 
   // Positions are in whole pixels, so each may be up to one from where it belongs.
   for number in numbers {
