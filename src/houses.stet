@@ -2,7 +2,8 @@
 import ./flood { Flood, river_reaches }
 import ./grid { Route, leads_to, number_of, share_edge }
 import ./plain { Footpath, House, Plain, Refuge }
-import ./walking { are_the_refuges, can_walk, is_below, is_paved }
+import ./refuges { are_the_refuges }
+import ./walking { can_walk, is_below, is_paved }
 
 // The lowest river levels at which these things happen to a house.
 pub data Outlook {
@@ -73,9 +74,9 @@ pub fn Forecast.of(take plain: Plain) -> Forecast {
   }
 
   flood = Flood.of(plain)
-  refuges = walking.refuge_cells(plain, flood)
-  found = outlooks(plain, flood, refuges)
-  Forecast { plain, flood, refuges, outlooks: found }
+  chosen = refuges.choose(plain, flood)
+  found = outlooks(plain, flood, chosen)
+  Forecast { plain, flood, refuges: chosen, outlooks: found }
 }
 
 pub fn Outlook.has_path(self, level: Int) -> Bool {
@@ -162,6 +163,6 @@ pub proof fn decks_move_no_refuge(plain: Plain, footpaths: List<Footpath>, cell:
   }
 
   if Forecast.of(plain) returns before and Forecast.of(Plain { ..plain, footpaths }) returns after {
-    walking.only_courses_count(before.flood, after.flood, plain.footpaths, footpaths, cell)
+    refuges.only_courses_count(before.flood, after.flood, plain.footpaths, footpaths, cell)
   }
 }

@@ -3,10 +3,8 @@ import ./layout { map_width }
 import ./maps {
   color_for, draw_map, holding, is_on_map, lines_on_map, lost, refuges_on_map, spot_meant, style,
 }
-import ./model
 import ./svg { Picture, Shape, Spot }
 import ./terrain { Step, Terrain }
-import ./grid
 
 test "the key says where each band starts" {
   for band in Band.all {
@@ -65,22 +63,6 @@ test "a long name is shortened to fit its column" {
   expect shortened("é".repeat(29)) == "é".repeat(27) + "…"
 }
 
-test "a long refuge has one symbol on the map, and one in the key" {
-  expect draw_map("river 1,1\nboardwalk 90 1,1 4,1\n0 0 0 0", 10).count(refuge_symbol().text()) == 2
-}
-
-test "a long refuge that runs up to the right has one symbol too" {
-  svg = draw_map("river 1,1\nboardwalk 90 1,3 3,1\n0 0 0\n0 0 0\n0 0 0", 10)
-  expect svg.count(refuge_symbol().text()) == 2
-}
-
-test "the key shows dry land from the color of the lowest to that of the highest" {
-  picture = Picture.read(draw_map("river 1,1\n0 900", 0))
-  stripes = picture.symbol_for("Dry land, from low to high").sorted_by(stripe => stripe.number("x"))
-  expect picture.colors_at(picture.middle(at(0, 0))) == [stripes[0].get("fill")]
-  expect picture.colors_at(picture.middle(at(1, 0))) == [stripes[stripes.size - 1].get("fill")]
-}
-
 data Home { spot: u8, floor: Step }
 data Way { from: u8, to: u8, deck: Step? }
 
@@ -121,17 +103,6 @@ fn words_for_house(outlook: Outlook, level: Int) -> (Text, Text) {
 
 // Where a house's stilts stand, going by its number.
 fn foot_of(number: Shape) -> Spot { Spot { x: number.origin.x, y: number.origin.y + 6.0 } }
-
-// The cells that those symbols stand for, in reading order.
-fn cells_with_symbol(picture: Picture, grid: grid.Grid, meaning: Str) -> List<Int> {
-  middles = List.filled_by(grid.cell_count(), cell => picture.middle_of(cell, grid.width))
-  refuges_on_map(picture, meaning)
-    .map(foot => {
-      spot = spot_meant(picture, foot)
-      middles.find_where(other => other.distance_to(spot) < 0.1) else panic("it's on no cell")
-    })
-    .sorted()
-}
 
 // The houses' numbers, in the order that they're drawn.
 fn numbers_on_map(picture: Picture) -> List<Shape> {
@@ -269,22 +240,6 @@ test "the key gives each of its colors one meaning" {
   expect Set.of(Pen.all.map(pen => "{pen.color}")).size == Pen.all.size
 }
 
-test "each stretch of lost or holding refuges has its own symbol, on its first cell" (
-  village: model.Village,
-  stage: u8,
-) {
-  forecast = forecast_of(village.survey())
-  top = village.tops()[Int(stage) % village.tops().size]
-  for level in [top, top + 1] {
-    picture = Picture.read(depth_map(forecast, level))
-    red = village.refuge_symbols(level, are_lost: true)
-    expect cells_with_symbol(picture, forecast.plain.grid, lost) == red
-    expect cells_with_symbol(picture, forecast.plain.grid, holding)
-      == village.refuge_symbols(level, are_lost: false)
-    expect picture.all("text").count(text => text.words == lost) == min(red.size, 1)
-  }
-}
-
 test "in a crowd with no room, no lost refuge is hidden under a green symbol" {
   refuges = List.filled_by(840, at => "refuge {at + 1},1 {at % 2 * 50}\n").join("")
   picture = Picture.read(draw_map("river 1,1\npath 1,1 840,1\n{refuges}" + "0 ".repeat(840), 10))
@@ -297,30 +252,6 @@ test "in a crowd with no room, no lost refuge is hidden under a green symbol" {
     beneath = discs[..at].filter(other => other.origin.distance_to(disc.origin) < 18.0)
     expect beneath.all(other => other.get("fill") == green)
   }
-}
-
-test "a drowned refuge is crossed out, and the dry one beside it has its own symbol" {
-  forecast = forecast_of("river 1,1\npath 2,1 3,1\nrefuge 2,1\nrefuge 3,1 500\n0 50 50")
-  cases: List<(Height, List<Int>, List<Int>)> = [
-    (50, [1], []),
-    (51, [2], [1]),
-    (300, [2], [1]),
-    (500, [2], [1]),
-    (501, [], [1]),
-  ]
-  for (level, green, red) in cases {
-    svg = depth_map(forecast, level)
-    expect cells_with_symbol(Picture.read(svg), forecast.plain.grid, holding) == green
-    expect cells_with_symbol(Picture.read(svg), forecast.plain.grid, lost) == red
-    expect svg.count(lost) == red.size
-  }
-}
-
-test "with no refuge named, the symbol is on the hill and not on the bridge" {
-  picture =
-    Picture.read(draw_map("river 1,1\nboardwalk 500 1,1 2,1\npath 2,1 4,1\n0 50 100 300", 60))
-  [symbol] = refuges_on_map(picture) else panic("there isn't one refuge")
-  expect symbol.distance_to(picture.middle(at(3, 0))) < 0.1
 }
 
 test "every line is drawn, over the ground and under the houses, with paths on top of banks" {

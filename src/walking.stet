@@ -1,11 +1,8 @@
 // How long each footpath still leads to a refuge.
-import graph
 import ./flood { Flood, river_reaches }
-import ./grid { Grid, Route, leads_to, number_of, share_edge }
+import ./grid { Route, leads_to, number_of }
 import ./plain { Footpath, Plain, Refuge, lowest_height }
 import ./search
-
-part proofs/walking
 
 // Whether this footpath crosses the cell, and is out of the water there.
 pub spec fn keeps_feet_dry(flood: Flood, footpath: Footpath, cell: Int, level: Int) -> Bool {
@@ -228,163 +225,4 @@ pub proof fn stilts_cut_nobody_off(
 
 pub spec fn is_paved(footpaths: [Footpath], cell: Int) -> Bool {
   any footpath in footpaths { footpath.line.cells.has(cell) }
-}
-
-// Whether footpaths lead from one cell to the other, however wet they are.
-pub spec fn are_joined(grid: Grid, footpaths: [Footpath], from: Int, to: Int) -> Bool {
-  opaque
-  any route: Route {
-    leads_to(grid, route, [from], to) and every step in route.cells { is_paved(footpaths, step) }
-  }
-}
-
-// Whether the cell is on a footpath, and the water reaches no cell of its network later.
-pub spec fn is_reached_last(flood: Flood, footpaths: [Footpath], cell: Int) -> Bool {
-  opaque
-  is_paved(footpaths, cell) and every other in 0..flood.surface.size {
-    if are_joined(flood.grid, footpaths, cell, other) {
-      every level: Int {
-        if river_reaches(flood.grid, flood.surface, flood.river, cell, level) {
-          river_reaches(flood.grid, flood.surface, flood.river, other, level)
-        }
-      }
-    }
-  }
-}
-
-// Whether these are the refuges that the survey names. If it names none, each network of footpaths
-// leads to its own cells that the water reaches last.
-pub spec fn are_the_refuges(plain: Plain, flood: Flood, refuges: [Int]) -> Bool {
-  every cell: Int {
-    refuges.has(cell)
-      == if plain.refuges.size > 0 {
-        any refuge in plain.refuges { number_of(plain.grid, refuge.place) == cell }
-      } else {
-        0 <= cell < flood.surface.size and is_reached_last(flood, plain.footpaths, cell)
-      }
-  }
-}
-
-pub fn refuge_cells(plain: Plain, flood: Flood) -> List<Int> {
-  claim are_the_refuges(plain, flood, result)
-
-  // If the survey names no refuge, nobody on a footpath is left without one to walk to.
-  claim if plain.refuges.is_empty() {
-    every cell in 0..flood.surface.size {
-      if is_paved(plain.footpaths, cell) { can_walk(flood, plain, result, cell, lowest_height) }
-    }
-  }
-
-  if not plain.refuges.is_empty() {
-    return plain.refuges.map(refuge => plain.grid.cell_at(refuge.place))
-  }
-
-  thresholds = reached_from(flood, plain.footpaths)
-  refuges = peaks(flood.grid, thresholds)
-  prove every cell in 0..thresholds.size {
-    is_peak(flood.grid, thresholds, cell) == is_reached_last(flood, plain.footpaths, cell)
-  } by {
-    peaks_are_reached_last(flood, plain.footpaths, thresholds, cell)
-  }
-
-  prove every cell in 0..thresholds.size {
-    if is_paved(plain.footpaths, cell) { can_walk(flood, plain, refuges, cell, lowest_height) }
-  } by {
-    walk_from_peak(flood, plain, thresholds, refuges, cell)
-  }
-
-  refuges
-}
-
-// For each cell on a footpath, the lowest level at which water reaches it, even under a deck.
-fn reached_from(flood: Flood, footpaths: [Footpath]) -> List<Int?> {
-  claim are_thresholds_of(flood, footpaths, result)
-
-  var is_on_path = List.filled(flood.surface.size, false)
-  cells = footpaths.flat_map(footpath => copy footpath.line.cells)
-  for at, cell in cells {
-    invariant every other, is_on in is_on_path { is_on == cells[..at].has(other) }
-
-    is_on_path[cell] = true
-  }
-
-  List.filled_by(is_on_path.size, cell => {
-    if is_on_path[cell] { some(flood.wet_from(cell)) } else { none }
-  })
-}
-
-// The cells with the highest threshold in each network, where cells that have a threshold and share
-// an edge are in the same network.
-fn peaks(grid: Grid, thresholds: [Int?]) -> List<Int> {
-  require thresholds.size == grid.cell_count()
-  claim every cell: Int { result.has(cell) == is_peak(grid, thresholds, cell) }
-
-  var found = List<Int>(), is_done = List.filled(thresholds.size, false)
-  for first, threshold in thresholds {
-    invariant every cell in 0..first { thresholds[cell] is none or is_done[cell] }
-    invariant every cell: Int {
-      found.has(cell) == (is_peak(grid, thresholds, cell) and is_done.get(cell) == true)
-    }
-
-    if threshold is none or is_done[first] { continue }
-    network = network_of(grid, thresholds, first)
-    found.append(peaks_of(proof_only(grid), thresholds, proof_only(first), network))
-    spec before = is_done
-    for at, cell in network {
-      invariant every other, done in is_done { done == (before[other] or network[..at].has(other)) }
-
-      is_done[cell] = true
-    }
-  }
-
-  found
-}
-
-// The cells with the highest threshold in one network.
-fn peaks_of(
-  grid: ProofOnly<Grid>,
-  thresholds: [Int?],
-  first: ProofOnly<Int>,
-  network: [Int],
-) -> List<Int> {
-  proved require is_network(grid, thresholds, first, network)
-  claim every cell: Int {
-    result.has(cell) == (network.has(cell) and is_peak(grid, thresholds, cell))
-  }
-
-  last = network.filter_map(cell => thresholds[cell]).max()
-  prove every cell in network {
-    (thresholds[cell] == last) == is_peak(grid, thresholds, cell)
-  } by {
-    same_network(grid, thresholds, first, network, cell)
-  }
-
-  network.filter(cell => thresholds[cell] == last)
-}
-
-fn network_of(grid: Grid, thresholds: [Int?], first: Size) -> List<Int> {
-  require thresholds.size == grid.cell_count(),
-    first < thresholds.size,
-    thresholds[first] is not none
-  claim is_network(grid, thresholds, first, result)
-
-  network = graph.reachable([Int(first)], cell => linked_neighbors(grid, thresholds, cell)).keys()
-  prove is_searched(grid, thresholds, first, network)
-  prove every cell in network { has_threshold(thresholds, cell) }
-  prove every cell in network { linked_neighbors(grid, thresholds, cell) returns _ }
-  prove every cell in network {
-    every next in linked_neighbors(grid, thresholds, cell) { network.has(next) }
-  }
-
-  proof search_finds_network(grid, thresholds, first, network)
-  network
-}
-
-fn linked_neighbors(grid: Grid, thresholds: [Int?], cell: Int) -> List<Int> {
-  require thresholds.size == grid.cell_count(), 0 <= cell < thresholds.size
-  claim every next: Int {
-    result.has(next) == (has_threshold(thresholds, next) and share_edge(grid, cell, next))
-  }
-
-  grid.neighbors(cell).filter_map(next => next).filter(next => thresholds[next] is not none)
 }

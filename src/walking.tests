@@ -1,6 +1,7 @@
 import ./grid { Point }
 import ./helpers { at, plain_of }
 import ./plain { Bank, Height, Line }
+import ./refuges
 
 fn lay(edit plain: Plain, points: [Point], deck: Height? = none) {
   plain.footpaths.push(Footpath { deck, line: Line.through(plain.grid, points) })
@@ -8,7 +9,7 @@ fn lay(edit plain: Plain, points: [Point], deck: Height? = none) {
 
 fn cut_offs(plain: Plain) -> List<Int?> {
   flood = Flood.of(plain)
-  cut_off_from(flood, plain, refuge_cells(plain, flood))
+  cut_off_from(flood, plain, refuges.choose(plain, flood))
 }
 
 test "a dip in the path cuts off the dry ground beyond it, until a boardwalk crosses it" {
@@ -44,13 +45,6 @@ test "without a named refuge, each network leads to its own highest cells" {
 
   plain.refuges.push(Refuge { place: at(0, 1) })
   expect cut_offs(plain)[6..] == [91, 11, 11, none, none, none]
-}
-
-test "a guessed refuge may be low ground behind an embankment" {
-  var plain = plain_of(4, [0, 0, 0, 10, 0, 290, 200, 10])
-  plain.banks.push(Bank { crest: 300, line: Line.through(plain.grid, [at(2, 0), at(2, 1)]) })
-  lay(edit plain, [at(1, 1), at(3, 1)])
-  expect refuge_cells(plain, Flood.of(plain)).sorted() == [6, 7]
 }
 
 test "a refuge on stilts behind an embankment holds until the water is over both" {

@@ -1,6 +1,6 @@
 // Why the refuges that are chosen are the ones that the water reaches last. The search from a cell
 // finds just the cells that are linked to it, and it would find the same ones from any of those.
-part of walking
+part of refuges
 
 spec fn has_threshold(thresholds: [Int?], cell: Int) -> Bool {
   0 <= cell < thresholds.size and thresholds[cell] is not none
