@@ -7,17 +7,13 @@
 import graph { Graph }
 import ./flood { Flood }
 import ./grid { Grid, Route, are_stretches, leads_to, number_of, share_edge }
-import ./houses { Forecast }
-import ./walking { can_walk, is_below, is_dry_underfoot }
+import ./houses { Forecast, is_dry }
+import ./walking { can_walk, is_below }
 
 part proofs/cuts
 
 // Cells in reading order. The houses on an island share one list, since it may be long.
 pub type Cut = Frozen<List<Int>>
-
-pub spec fn is_dry(forecast: Forecast, cell: Int, level: Int) -> Bool {
-  is_dry_underfoot(forecast.flood, forecast.plain, cell, level)
-}
 
 pub spec fn has_way(forecast: Forecast, cell: Int, level: Int) -> Bool {
   can_walk(forecast.flood, forecast.plain, forecast.refuges, cell, level)

@@ -67,13 +67,13 @@ pub fn Grid.neighbors(self, cell: Size) -> [Int?; 4] {
   ]
 }
 
-// Whether each cell's `first` has the same level as it, and neighbors with one level share theirs.
-pub spec fn are_stretches(grid: Grid, levels: [Int?], firsts: [Size]) -> Bool {
-  firsts.size == levels.size
-    and (every cell, first in firsts { first < levels.size and levels[first] == levels[cell] })
-    and every cell, level in levels {
-      every next in 0..levels.size {
-        if level is not none and levels[next] == level and share_edge(grid, cell, next) {
+// Whether each cell's `first` has the same value as it, and neighbors with one value share theirs.
+pub spec fn are_stretches<T: Equal>(grid: Grid, values: [T?], firsts: [Size]) -> Bool {
+  firsts.size == values.size
+    and (every cell, first in firsts { first < values.size and values[first] == values[cell] })
+    and every cell, value in values {
+      every next in 0..values.size {
+        if value is not none and values[next] == value and share_edge(grid, cell, next) {
           firsts[next] == firsts[cell]
         }
       }
@@ -81,36 +81,36 @@ pub spec fn are_stretches(grid: Grid, levels: [Int?], firsts: [Size]) -> Bool {
 }
 
 // For each cell, the first cell of its stretch in reading order. Cells that share an edge and have
-// the same level are in one stretch, and a cell with no level is by itself.
-pub fn Grid.stretches(self, levels: [Int?]) -> List<Size> {
-  require levels.size == @cell_count()
-  claim are_stretches(self, levels, result)
+// the same value are in one stretch, and a cell with no value is by itself.
+pub fn Grid.stretches<T: Equal>(self, values: [T?]) -> List<Size> {
+  require values.size == @cell_count()
+  claim are_stretches(self, values, result)
 
   var sets = graph.UnionFind()
-  for cell, level in levels {
-    invariant keeps_levels_apart(sets, levels)
+  for cell, value in values {
+    invariant keeps_values_apart(sets, values)
     invariant every done in 0..cell {
-      every next in 0..levels.size {
-        if levels[done] is not none
-            and levels[next] == levels[done]
+      every next in 0..values.size {
+        if values[done] is not none
+            and values[next] == values[done]
             and share_edge(self, done, next) {
           sets.smallest_in_set(next) == sets.smallest_in_set(done)
         }
       }
     }
 
-    if level is none { continue }
+    if value is none { continue }
     for neighbor in @neighbors(cell) {
-      if neighbor is some(next) and levels[next] == level { _ = sets.union(cell, next) }
+      if neighbor is some(next) and values[next] == value { _ = sets.union(cell, next) }
     }
   }
 
-  sets.labels(levels.size)
+  sets.labels(values.size)
 }
 
-spec fn keeps_levels_apart(sets: graph.UnionFind, levels: [Int?]) -> Bool {
-  every cell, level in levels {
-    0 <= sets.smallest_in_set(cell) < levels.size and levels[sets.smallest_in_set(cell)] == level
+spec fn keeps_values_apart<T: Equal>(sets: graph.UnionFind, values: [T?]) -> Bool {
+  every cell, value in values {
+    0 <= sets.smallest_in_set(cell) < values.size and values[sets.smallest_in_set(cell)] == value
   }
 }
 

@@ -3,7 +3,7 @@ import ./flood { Flood, river_reaches }
 import ./grid { Route, leads_to, number_of, share_edge }
 import ./plain { Footpath, House, Plain, Refuge }
 import ./refuges { are_the_refuges }
-import ./walking { can_walk, is_below, is_paved }
+import ./walking { can_walk, is_below, is_dry_underfoot, is_paved }
 
 // The lowest river levels at which these things happen to a house.
 pub data Outlook {
@@ -51,6 +51,11 @@ fn outlooks(plain: Plain, flood: Flood, refuges: [Int]) -> List<Outlook> {
 
 // All that's worked out from a survey, before any river level is chosen.
 pub data Forecast { plain: Plain, flood: Flood, refuges: List<Int>, outlooks: List<Outlook> }
+
+// Whether the cell has a footpath or a refuge's floor that's out of the water.
+pub spec fn is_dry(forecast: Forecast, cell: Int, level: Int) -> Bool {
+  is_dry_underfoot(forecast.flood, forecast.plain, cell, level)
+}
 
 pub fn Forecast.of(take plain: Plain) -> Forecast {
   claim result.plain == old plain

@@ -2,7 +2,8 @@
 import ./cuts { Cut }
 import ./flood { Flood, river_reaches }
 import ./grid { number_of }
-import ./houses { Forecast, Outlook }
+import ./houses { Forecast, Outlook, is_dry }
+import ./refuges
 import ./surges { Surge }
 import ./walking { is_below }
 
@@ -70,8 +71,8 @@ pub spec fn has_true_losses(event: Event, forecast: Forecast, level: Int) -> Boo
   if event is :refuge_lost(cells) {
     every cell in cells {
       forecast.refuges.has(cell)
-        and cuts.is_dry(forecast, cell, level - 1)
-        and not cuts.is_dry(forecast, cell, level)
+        and is_dry(forecast, cell, level - 1)
+        and not is_dry(forecast, cell, level)
     }
   }
 }
@@ -192,17 +193,9 @@ fn refuge_entries(forecast: Forecast) -> List<Entry> {
   claim every entry in result { entry.event is :refuge_lost(_) }
   claim every entry in result { has_true_losses(entry.event, forecast, entry.level) }
 
-  wet_from = walking.wet_underfoot_from(forecast.flood, forecast.plain)
-  refuges = Set.of(forecast.refuges).keys().sorted()
-  prove every cell in refuges { forecast.refuges.has(cell) }
-  losses = refuges.group_by(cell => wet_from[cell] else panic("a refuge is on a footpath"))
-  prove every level, cells in losses {
-    every cell in cells {
-      refuges.has(cell) and wet_from.get(cell) is some(some(mark)) and mark == level
-    }
-  }
-
-  losses.map((level, cells) => Entry { level, event: :refuge_lost(cells) })
+  refuges.fates(forecast)
+    .group_by(fate => fate.lost_from)
+    .map((level, lost) => Entry { level, event: :refuge_lost(lost.map(fate => fate.cell)) })
 }
 
 spec fn have_own_cuts(entries: [Entry], places: [Cut]) -> Bool {

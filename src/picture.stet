@@ -9,7 +9,7 @@ import ./layout { cell_size, center, key_left, list_top, map_height, map_left, m
 import ./lettering { size_to_fit }
 import ./palette
 import ./plain { Height }
-import ./refuges { Marker }
+import ./refuges { Stretch }
 import ./rulers { Rulers }
 import ./shades { Band, Shade }
 import ./staff
@@ -32,8 +32,8 @@ pub fn depth_map(forecast: Forecast, level: Height) -> Text {
   page_height = list_top + list_rows(forecast.outlooks) * row_height + 10
   heading = "{plain.title} with the river at {level} cm"
   heading_size = size_to_fit(heading, 24.0, page_width - map_left - 10, is_bold: true)
-  markers = refuges.markers(forecast, level)
-  symbols = village(forecast, markers, level)
+  stretches = refuges.stretches(forecast, level)
+  symbols = village(forecast, stretches, level)
   numbers = Rulers { grid: plain.grid, cell_size: cell_size(plain.grid), moved: symbols.moved }
   page: Html = """
     <svg xmlns="http://www.w3.org/2000/svg" width="{page_width}" height="{page_height}" viewBox="0 0 {page_width} {page_height}" font-family="sans-serif" font-size="13" fill="{palette.ink}">
@@ -47,7 +47,7 @@ pub fn depth_map(forecast: Forecast, level: Height) -> Text {
     {symbols.drawing}
     </g>
     <g transform="translate({map_left - 24} {map_top})">{staff.draw(forecast, level, map_height)}</g>
-    {key(numbers, markers, has_leaders: not symbols.moved.is_empty())}
+    {key(numbers, stretches, has_leaders: not symbols.moved.is_empty())}
     {house_list(forecast.outlooks, level)}
     </svg>
 
@@ -70,12 +70,12 @@ fn landscape(forecast: Forecast, cells: [Shade], level: Height) -> Html {
 data Symbols { drawing: Html, moved: List<tenths.Spot> }
 
 // The layers go from the bottom up. A symbol that there's no room for goes on its own place, under
-// the others, except that a green mark never covers a lost refuge.
+// the others, except that a green symbol never covers a lost refuge.
 type Layer = crowded | holding | crowded_and_lost | top
 
 data Symbol { place: tenths.Spot, drawing: Html, with_room: Layer, without_room: Layer }
 
-fn village(forecast: Forecast, markers: [Marker], level: Height) -> Symbols {
+fn village(forecast: Forecast, stretches: [Stretch], level: Height) -> Symbols {
   grid = forecast.plain.grid
   var symbols = List<Symbol>()
   for index, outlook in forecast.outlooks {
@@ -88,10 +88,10 @@ fn village(forecast: Forecast, markers: [Marker], level: Height) -> Symbols {
     })
   }
 
-  for marker in markers {
-    place = center(grid, grid.point_of(marker.cell))
+  for stretch in stretches {
+    place = center(grid, grid.point_of(stretch.first_cell))
     symbols.push(
-      if marker.is_lost {
+      if stretch.is_lost {
         Symbol {
           place,
           drawing: lost_refuge_symbol(),
@@ -174,7 +174,7 @@ fn summary(cells: [Shade]) -> Text {
   "Water covers {wet.with_commas()} of {cells.size.with_noun("cell", "cells")}."
 }
 
-fn key(numbers: Rulers, markers: [Marker], has_leaders: Bool) -> List<Html> {
+fn key(numbers: Rulers, stretches: [Stretch], has_leaders: Bool) -> List<Html> {
   var rows = Band.all.map(band => (swatch(band.color), "{band.label}"))
   rows.push((swatch(shades.sheltered_color), "Dry, though lower than the river"))
   rows.push((land_swatch(), "Dry land, from low to high"))
@@ -185,7 +185,7 @@ fn key(numbers: Rulers, markers: [Marker], has_leaders: Bool) -> List<Html> {
   rows.push((dots(sample), "Any of those, under water"))
   for plight in Plight.all { rows.push((house_symbol(plight, ""), "{plight.label}")) }
   rows.push((refuge_symbol(), "Refuge, where the paths lead"))
-  if markers.any(marker => marker.is_lost) { rows.push((lost_refuge_symbol(), "Refuge lost")) }
+  if stretches.any(stretch => stretch.is_lost) { rows.push((lost_refuge_symbol(), "Refuge lost")) }
   if has_leaders {
     line = leader(tenths.Spot.at_pixel(-10, 0), tenths.Spot.at_pixel(11, 0))
     rows.push((line, "From a crowded symbol to its place"))

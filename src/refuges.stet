@@ -1,9 +1,8 @@
 // Where the refuges are, when each is lost, and which of them get a symbol on a map.
 import graph
-import ./cuts { is_dry }
 import ./flood { Flood, river_reaches }
 import ./grid { Grid, Route, leads_to, number_of, share_edge }
-import ./houses { Forecast }
+import ./houses { Forecast, is_dry }
 import ./plain { Footpath, Plain, lowest_height }
 import ./search
 import ./walking { can_walk, is_dry_underfoot, is_paved }
@@ -169,25 +168,39 @@ fn linked_neighbors(grid: Grid, thresholds: [Int?], cell: Int) -> List<Int> {
   grid.neighbors(cell).filter_map(next => next).filter(next => thresholds[next] is not none)
 }
 
-pub data Marker { cell: Int, is_lost: Bool }
+// A refuge's cell, and the lowest river level at which it's lost.
+pub data Fate { cell: Int, lost_from: Int }
 
-// A level path can be one long refuge, which needs just one mark. So cells that share edges share
-// the mark on the first of them, if they're all lost or all holding.
-pub fn markers(forecast: Forecast, level: Int) -> List<Marker> {
-  claim every marker in result {
-    forecast.refuges.has(marker.cell) and marker.is_lost == not is_dry(forecast, marker.cell, level)
+// One for each refuge, in reading order.
+pub fn fates(forecast: Forecast) -> List<Fate> {
+  claim every fate in result {
+    forecast.refuges.has(fate.cell) and every level: Int {
+      (level < fate.lost_from) == is_dry(forecast, fate.cell, level)
+    }
   }
 
   wet_from = walking.wet_underfoot_from(forecast.flood, forecast.plain)
-  all = Set.of(forecast.refuges).keys().sorted().map(cell => {
-    Marker { cell, is_lost: level >= (wet_from[cell] else panic("a refuge is on a footpath")) }
+  Set.of(forecast.refuges).keys().sorted().map(cell => {
+    Fate { cell, lost_from: wet_from[cell] else panic("a refuge is on a footpath") }
   })
+}
 
-  var kinds: List<Int?> = List.filled(wet_from.size, none)
-  for marker in all {
-    kinds[marker.cell] = if marker.is_lost { 1 } else { 0 }
+// Refuges whose cells are joined by their edges, and that are all lost or all holding.
+pub data Stretch { first_cell: Int, is_lost: Bool }
+
+// A map has one symbol for each stretch, since a level path can be one long refuge.
+pub fn stretches(forecast: Forecast, level: Int) -> List<Stretch> {
+  claim every stretch in result {
+    forecast.refuges.has(stretch.first_cell)
+      and stretch.is_lost == not is_dry(forecast, stretch.first_cell, level)
   }
 
-  firsts = forecast.flood.grid.stretches(kinds)
-  all.filter(marker => firsts[marker.cell] == marker.cell)
+  (grid, all) = (forecast.flood.grid, fates(forecast))
+  var is_lost: List<Bool?> = List.filled(grid.cell_count(), none)
+  for fate in all { is_lost[fate.cell] = level >= fate.lost_from }
+
+  firsts = grid.stretches(is_lost)
+  all
+    .filter(fate => firsts[fate.cell] == fate.cell)
+    .map(fate => Stretch { first_cell: fate.cell, is_lost: level >= fate.lost_from })
 }
