@@ -1,13 +1,13 @@
 // Draws a depth map as SVG.
 import markup
 import unicode
-import ./crowding
 import ./gaps
 import ./ground
 import ./houses { Forecast, Outlook }
-import ./layout { cell_size, center, key_left, list_top, map_height, map_left, map_top, page_width }
+import ./layout { cell_size, key_left, list_top, map_height, map_left, map_top, page_width }
 import ./lettering { size_to_fit }
 import ./palette
+import ./placement { leader }
 import ./plain { Height }
 import ./refuges { Stretch }
 import ./rulers { Rulers }
@@ -33,8 +33,8 @@ pub fn depth_map(forecast: Forecast, level: Height) -> Text {
   heading = "{plain.title} with the river at {level} cm"
   heading_size = size_to_fit(heading, 24.0, page_width - map_left - 10, is_bold: true)
   stretches = refuges.stretches(forecast, level)
-  symbols = village(forecast, stretches, level)
-  numbers = Rulers { grid: plain.grid, cell_size: cell_size(plain.grid), moved: symbols.moved }
+  placed = placement.place_symbols(forecast, stretches, level)
+  numbers = Rulers { grid: plain.grid, cell_size: cell_size(plain.grid), moved: placed.moved }
   page: Html = """
     <svg xmlns="http://www.w3.org/2000/svg" width="{page_width}" height="{page_height}" viewBox="0 0 {page_width} {page_height}" font-family="sans-serif" font-size="13" fill="{palette.ink}">
     <title>{heading}</title>
@@ -44,10 +44,10 @@ pub fn depth_map(forecast: Forecast, level: Height) -> Text {
     <g transform="translate({map_left} {map_top})">
     {landscape(forecast, cells, level)}
     {numbers.draw()}
-    {symbols.drawing}
+    {placed.drawing}
     </g>
     <g transform="translate({map_left - 24} {map_top})">{staff.draw(forecast, level, map_height)}</g>
-    {key(numbers, stretches, has_leaders: not symbols.moved.is_empty())}
+    {key(numbers, stretches, has_leaders: not placed.moved.is_empty())}
     {house_list(forecast.outlooks, level)}
     </svg>
 
@@ -64,66 +64,6 @@ fn landscape(forecast: Forecast, cells: [Shade], level: Height) -> Html {
   // The embankments' pen may be wider than a gap, so the ground there is painted again on top.
   hidden = gaps.find(flood, plain.banks, level, cell_size(grid), Pen.bank.width)
   "{ground.paint_all(grid, cells)}{banks}{ground.repaint(grid, cells, hidden)}{footpaths}"
-}
-
-// The houses and refuges, and the new spots of any that were moved aside.
-data Symbols { drawing: Html, moved: List<tenths.Spot> }
-
-// The layers go from the bottom up. A symbol that there's no room for goes on its own place, under
-// the others, except that a green symbol never covers a lost refuge.
-type Layer = crowded | holding | crowded_and_lost | top
-
-data Symbol { place: tenths.Spot, drawing: Html, with_room: Layer, without_room: Layer }
-
-fn village(forecast: Forecast, stretches: [Stretch], level: Height) -> Symbols {
-  grid = forecast.plain.grid
-  var symbols = List<Symbol>()
-  for index, outlook in forecast.outlooks {
-    house = house_symbol(plight_of(outlook, level), "{index + 1}")
-    symbols.push(Symbol {
-      place: center(grid, outlook.house.place),
-      drawing: "<g transform='translate(0 -6) scale(1.2)'>{house}</g>",
-      with_room: :top,
-      without_room: :crowded,
-    })
-  }
-
-  for stretch in stretches {
-    place = center(grid, grid.point_of(stretch.first_cell))
-    symbols.push(
-      if stretch.is_lost {
-        Symbol {
-          place,
-          drawing: lost_refuge_symbol(),
-          with_room: :top,
-          without_room: :crowded_and_lost,
-        }
-      } else {
-        Symbol { place, drawing: refuge_symbol(), with_room: :holding, without_room: :crowded }
-      }
-    )
-  }
-
-  var leaders = List<Html>(), layers = Layer.all.map(_ => List<Html>())
-  var moved = List<tenths.Spot>()
-  for at, found in crowding.spread(symbols.map(symbol => symbol.place), layout.far_corner) {
-    symbol = symbols[at]
-    spot = found else symbol.place
-    if spot != symbol.place {
-      leaders.push(leader(spot, symbol.place))
-      moved.push(spot)
-    }
-
-    layer = if found is none { symbol.without_room } else { symbol.with_room }
-    layers[Int(layer)].push("<g transform='translate({spot.coordinates()})'>{symbol.drawing}</g>\n")
-  }
-
-  Symbols { drawing: "{leaders}{layers.flat_map(layer => copy layer)}", moved }
-}
-
-// The line from a symbol that was moved aside to its place.
-fn leader(from: tenths.Spot, to: tenths.Spot) -> Html {
-  "<line x1='{tenths.written(from.x)}' y1='{tenths.written(from.y)}' x2='{tenths.written(to.x)}' y2='{tenths.written(to.y)}' stroke='#ff5cc8' stroke-width='1.8'/>\n"
 }
 
 fn list_rows(outlooks: [Outlook]) -> Int { outlooks.size.ceil_div(list_columns) }
