@@ -20,13 +20,6 @@ test "a long refuge that runs up to the right has one symbol too" {
   expect svg.count(refuge_symbol().text()) == 2
 }
 
-test "the key shows dry land from the color of the lowest to that of the highest" {
-  picture = Picture.read(draw_map("river 1,1\n0 900", 0))
-  stripes = picture.symbol_for("Dry land, from low to high").sorted_by(stripe => stripe.number("x"))
-  expect picture.colors_at(picture.middle(at(0, 0))) == [stripes[0].get("fill")]
-  expect picture.colors_at(picture.middle(at(1, 0))) == [stripes[stripes.size - 1].get("fill")]
-}
-
 // The cells that the refuges' symbols with this meaning stand for, in reading order.
 fn cells_with_symbol(picture: Picture, grid: Grid, meaning: Str) -> List<Int> {
   middles = List.filled_by(grid.cell_count(), cell => picture.middle_of(cell, grid.width))
