@@ -6,9 +6,14 @@ import ./plain { Bank, Footpath, Height, House, Line, Plain, Refuge }
 // `line` counts from 1, and is none if the mistake is that something is missing.
 pub data Mistake { line: Int?, message: Text }
 
-// A line of the survey, and its number.
-data Entry { line: Int, text: Str }
+// A line that starts with a word is a feature, unless that word starts with `refuge`. A wrong word
+// is only noticed when its line is read.
+type Kind = blank | comment | row | empty_row | feature | refuge
 
+// A line of the survey as it was written, with its number.
+data Entry { number: Int, kind: Kind, text: Str }
+
+// The order of these steps decides which of several mistakes is reported.
 pub fn parse(text: Str) -> Plain {
   claim if succeeds {
     result.is_drawn() and result.is_well_placed() and result.rivers.size > 0
@@ -16,41 +21,36 @@ pub fn parse(text: Str) -> Plain {
 
   claim if succeeds { result.floors_clear_banks() }
 
-  var rows = List<Entry>(), features = List<Entry>()
-  lines =
-    text.trim_prefix("\u{feff}").lines().flat_map(line => unicode.split_where(line, ends_line))
-  for index, line in lines {
-    entry = Entry { line: index + 1, text: line.trim() }
-    if is_empty_row(line) and not rows.is_empty() { rows.push(entry) }
-    first = entry.text.get(0) else continue
-    if first == '#' {
-      // What follows the # matters, so the end of the line isn't trimmed.
-      Entry { ..entry, text: line.trim_start() }.check_comment()
-    } else if first.is_letter() {
-      features.push(entry)
-    } else {
-      // A tab at the start of a row follows an empty cell, so it isn't trimmed.
-      rows.push(Entry { ..entry, text: line.trim_end() })
-    }
-  }
-
-  // An empty row only counts between rows of heights. Above or below them, it's a blank line.
-  while rows.last() is some(row) and row.text.is_empty() { _ = rows.pop() }
+  entries = entries_of(text)
+  for comment in of_kind(entries, :comment) { comment.check_comment() }
 
   // The ground comes first, wherever it's written, since the features are checked against it.
-  var plain = parse_ground(rows)
-  var house_names = Set<Text>()
+  var plain = parse_ground(rows_of(entries))
+  var house_names = Set<Text>(), floors = List<Floor>()
 
   // Refuges come last, since they're checked against the footpaths.
-  features.sort_by(entry => entry.text.starts_with("refuge"))
-  for entry in features { entry.add_to(edit plain, edit house_names) }
+  for entry in of_kind(entries, :feature) + of_kind(entries, :refuge) {
+    invariant has_every_floor(floors, plain)
+
+    entry.add_to(edit plain, edit house_names, edit floors)
+  }
 
   if plain.rivers.is_empty() {
     fail Mistake { line: none, message: "there's no river: add a line such as `river 1,5 20,7`" }
   }
 
-  check_crests(plain, features)
+  check_crests(plain, floors)
   plain
+}
+
+fn entries_of(text: Str) -> List<Entry> {
+  lines =
+    text.trim_prefix("\u{feff}").lines().flat_map(line => unicode.split_where(line, ends_line))
+  List.filled_by(lines.size, at => Entry {
+    number: at + 1,
+    kind: kind_of(lines[at]),
+    text: lines[at],
+  })
 }
 
 // The characters besides LF that Unicode calls a line break.
@@ -58,8 +58,27 @@ fn ends_line(c: Char) -> Bool {
   c is '\r' | '\u{b}' | '\u{c}' | '\u{85}' | '\u{2028}' | '\u{2029}'
 }
 
-// A spreadsheet saves a row with no heights as nothing but tabs.
-fn is_empty_row(line: Str) -> Bool { not line.is_empty() and line.bytes.all(byte => byte == '\t') }
+fn kind_of(line: Str) -> Kind {
+  // A spreadsheet saves a row with no heights as nothing but tabs.
+  if not line.is_empty() and line.bytes.all(byte => byte == '\t') { return :empty_row }
+
+  words = line.trim_start()
+  first = words.get(0) else return :blank
+  if first == '#' { return :comment }
+  if not first.is_letter() { return :row }
+  if words.starts_with("refuge") { :refuge } else { :feature }
+}
+
+fn of_kind(entries: [Entry], kind: Kind) -> List<Entry> {
+  entries.filter(entry => entry.kind == kind)
+}
+
+// An empty row only counts between rows of heights. Above or below them, it's a blank line.
+fn rows_of(entries: [Entry]) -> List<Entry> {
+  first = entries.find_where(entry => entry.kind == :row) else return []
+  last = entries.find_last_where(entry => entry.kind == :row) else panic("there's a first row")
+  entries[first..last + 1].filter(entry => entry.kind is :row | :empty_row)
+}
 
 fn parse_ground(rows: [Entry]) -> Plain {
   claim if succeeds { result.is_drawn() and result.is_well_placed() }
@@ -82,37 +101,42 @@ fn parse_ground(rows: [Entry]) -> Plain {
 }
 
 // A row is split at each comma, so that an empty cell or a decimal comma is noticed. With no
-// commas, it's likewise split at each tab, unless spaces separate some of its heights.
-fn Entry.cells(self) -> List<Str> {
-  if @text.has(',') { return @text.split(',').map(cell => cell.trim()) }
-  cells = @text.split('\t').map(cell => cell.trim())
-  if cells.any(cell => cell.has(' ')) { @text.words().list() } else { cells }
+// commas, it's likewise split at each tab, unless spaces separate some of its heights. Tabs at
+// its end are ignored, but one at its start follows an empty cell.
+fn cells_of(row: Str) -> List<Str> {
+  if row.has(',') { return row.split(',').map(cell => cell.trim()) }
+  cells = row.trim_end().split('\t').map(cell => cell.trim())
+  if cells.any(cell => cell.has(' ')) { row.words().list() } else { cells }
 }
 
-fn Entry.heights(self) -> List<Height> { @cells().map(cell => @height(cell)) }
+fn Entry.heights(self) -> List<Height> { cells_of(@text).map(cell => @height(cell)) }
 
 // A comment needs its space, so that a row that starts with a spreadsheet's error, such as #N/A,
 // can't pass for one.
 fn Entry.check_comment(self) {
-  if @text != "#" and not @text.starts_with("# ") {
-    fail @mistake("`{@cells()[0]}` isn't a height or a comment: start a comment with # and a space")
+  comment = @text.trim_start()
+  if comment != "#" and not comment.starts_with("# ") {
+    fail @mistake(
+      "`{cells_of(comment)[0]}` isn't a height or a comment: start a comment with # and a space"
+    )
   }
 }
 
-fn Entry.add_to(self, edit plain: Plain, edit house_names: Set<Text>) {
+fn Entry.add_to(self, edit plain: Plain, edit house_names: Set<Text>, edit floors: List<Floor>) {
   claim if succeeds and (old plain).is_drawn() { plain.is_drawn() }
   claim if succeeds and (old plain).is_well_placed() { plain.is_well_placed() }
+  claim if succeeds and has_every_floor(old floors, old plain) { has_every_floor(floors, plain) }
 
   words = @text.words().list()
   grid = plain.grid
   match words {
     ["title", _, ..] => plain.title = words[1..].join(" ")
-    ["river", ..] => plain.rivers.push(@course(grid, words[1..]))
+    ["river", ..] => plain.rivers.push(@line(grid, words[1..]))
     ["bank", crest, ..] =>
-      plain.banks.push(Bank { crest: @height(crest), line: @course(grid, words[2..]) })
-    ["path", ..] => plain.footpaths.push(Footpath { deck: none, line: @course(grid, words[1..]) })
+      plain.banks.push(Bank { crest: @height(crest), line: @line(grid, words[2..]) })
+    ["path", ..] => plain.footpaths.push(Footpath { deck: none, line: @line(grid, words[1..]) })
     ["boardwalk", deck, ..] =>
-      plain.footpaths.push(Footpath { deck: @height(deck), line: @course(grid, words[2..]) })
+      plain.footpaths.push(Footpath { deck: @height(deck), line: @line(grid, words[2..]) })
     ["refuge", place] | ["refuge", place, _] => {
       refuge = Refuge {
         place: @point(grid, place),
@@ -123,7 +147,7 @@ fn Entry.add_to(self, edit plain: Plain, edit house_names: Set<Text>) {
         fail @mistake("no path or boardwalk goes through {place}, so nobody could get there")
       }
 
-      if refuge.floor is some(floor) { @check_floor(plain, refuge.place, floor) }
+      if refuge.floor is some(floor) { floors.push(@floor(plain, :refuge, refuge.place, floor)) }
       plain.refuges.push(refuge)
     }
     ["house", place, floor, _, ..] => {
@@ -133,7 +157,7 @@ fn Entry.add_to(self, edit plain: Plain, edit house_names: Set<Text>) {
         floor: @height(floor),
       }
 
-      @check_floor(plain, house.place, house.floor)
+      floors.push(@floor(plain, :house, house.place, house.floor))
       if not house_names.add(unicode.name_key(house.name)) {
         fail @mistake("there's already a house called {house.name}")
       }
@@ -156,41 +180,53 @@ fn help_for(keyword: Str) -> Text {
   }
 }
 
+type Building = house | refuge
+
+// A floor that's clear of the ground, and the number of the line that gave it.
+data Floor { line: Int, building: Building, place: Point, height: Height }
+
+spec fn has_every_floor(floors: [Floor], plain: Plain) -> Bool {
+  (every house in plain.houses {
+    any floor in floors { floor.place == house.place and floor.height == house.floor }
+  })
+    and every refuge in plain.refuges {
+      if refuge.floor is some(height) {
+        any floor in floors { floor.place == refuge.place and floor.height == height }
+      }
+    }
+}
+
 // A floor under the ground was probably given as the length of its stilts.
-fn Entry.check_floor(self, plain: Plain, place: Point, floor: Height) {
+fn Entry.floor(self, plain: Plain, building: Building, place: Point, height: Height) -> Floor {
   ground = plain.ground[plain.grid.cell_at(place)]
-  if floor < ground {
+  if height < ground {
     fail @mistake(
-      "the floor at {floor} is under the ground at {ground}: measure both from the gauge's zero"
+      "the floor at {height} is under the ground at {ground}: measure both from the gauge's zero"
     )
   }
+
+  Floor { line: @number, building, place, height }
 }
 
 // A floor in an embankment's cell could be on either side of it, so it has to stand on top. This
-// waits until every embankment is read. `features` has the lines in the order that they were read.
-fn check_crests(plain: Plain, features: [Entry]) {
-  claim if succeeds and plain.is_drawn() { plain.floors_clear_banks() }
+// waits until every embankment is read.
+fn check_crests(plain: Plain, floors: [Floor]) {
+  claim if succeeds and plain.is_drawn() and has_every_floor(floors, plain) {
+    plain.floors_clear_banks()
+  }
 
   // The floors are known to clear the ground, so only a crest can be higher.
   surface = plain.surface()
-  house_entries = features.filter(entry => entry.text.starts_with("house"))
-  for at, house in plain.houses {
-    house_entries[at].check_crest("house", house.floor, surface[plain.grid.cell_at(house.place)])
-  }
-
-  refuge_entries = features.filter(entry => entry.text.starts_with("refuge"))
-  for at, refuge in plain.refuges {
-    floor = refuge.floor else continue
-    refuge_entries[at].check_crest("refuge", floor, surface[plain.grid.cell_at(refuge.place)])
-  }
-}
-
-fn Entry.check_crest(self, building: Str, floor: Height, top: Height) {
-  if floor < top {
-    fail @mistake(
-      "the floor at {floor} is under the embankment's crest at {top}: "
-        + "move the {building} off the embankment, or measure its floor from the gauge's zero"
-    )
+  for floor in floors {
+    top = surface[plain.grid.cell_at(floor.place)]
+    if floor.height < top {
+      fail Mistake {
+        line: floor.line,
+        message: "the floor at {floor.height} is under the embankment's crest at {top}: "
+          + "move the {floor.building.name} off the embankment, "
+          + "or measure its floor from the gauge's zero",
+      }
+    }
   }
 }
 
@@ -214,7 +250,7 @@ fn parse_pair(word: Str) -> (Int, Int)? {
   (try first.to_int(), try (try second).to_int())
 }
 
-fn Entry.course(self, grid: Grid, words: [Str]) -> Line {
+fn Entry.line(self, grid: Grid, words: [Str]) -> Line {
   claim if succeeds { result.is_drawn_on(grid) }
 
   if words.is_empty() {
@@ -224,4 +260,4 @@ fn Entry.course(self, grid: Grid, words: [Str]) -> Line {
   Line.through(grid, words.map(word => @point(grid, word)))
 }
 
-fn Entry.mistake(self, take message: Text) -> Mistake { Mistake { line: @line, message } }
+fn Entry.mistake(self, take message: Text) -> Mistake { Mistake { line: @number, message } }

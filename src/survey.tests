@@ -1,4 +1,5 @@
 import random
+import ./helpers
 
 const small = "1 2 3\n4 5 6\nriver 1,1 1,2\n"
 
@@ -289,29 +290,29 @@ test "rows with spaces can be lined up with tabs, and any row can end with one" 
 
 type Column = Int where 0 <= it <= 2
 type Row = Int where 0 <= it <= 1
-type Course = List<(Column, Row)> where 1 <= it.size <= 4
+type Bends = List<(Column, Row)> where 1 <= it.size <= 4
 
 type Feature =
-  | river(Course)
-  | bank(Height, Course)
-  | path(Course)
-  | boardwalk(Height, Course)
+  | river(Bends)
+  | bank(Height, Bends)
+  | path(Bends)
+  | boardwalk(Height, Bends)
   | house(Column, Row, Height)
   | refuge(Column, Row, Height)
 
 type Features = List<Feature> where it.size <= 12
 
-fn written(course: Course) -> Text { course.map(((x, y)) => "{x + 1},{y + 1}").join(" ") }
+fn points(bends: Bends) -> List<Point> { bends.map(((x, y)) => helpers.at(x, y)) }
 
-fn drawn(grid: Grid, course: Course) -> Line {
-  Line.through(grid, course.map(((x, y)) => Point { x, y }))
-}
+fn written(bends: Bends) -> Text { helpers.written(points(bends)) }
+
+fn drawn(grid: Grid, bends: Bends) -> Line { Line.through(grid, points(bends)) }
 
 // The lowest that a floor can be in the cell.
 fn top_of(grid: Grid, ground: [Height], features: [Feature], cell: Int) -> Height {
   var top = ground[cell]
   for feature in features {
-    if feature is :bank(crest, course) and drawn(grid, course).cells.has(cell) {
+    if feature is :bank(crest, bends) and drawn(grid, bends).cells.has(cell) {
       top = max(top, crest)
     }
   }
@@ -329,22 +330,22 @@ test "all that's written is read, exactly and in order" (
   var lines: List<Text> = ["river 3,2"]
   for index, feature in features {
     match feature {
-      :river(course) => {
-        lines.push("river {written(course)}")
-        expected.rivers.push(drawn(grid, course))
+      :river(bends) => {
+        lines.push("river {written(bends)}")
+        expected.rivers.push(drawn(grid, bends))
       }
-      :bank(crest, course) => {
-        lines.push("bank {crest} {written(course)}")
-        expected.banks.push(Bank { crest, line: drawn(grid, course) })
+      :bank(crest, bends) => {
+        lines.push("bank {crest} {written(bends)}")
+        expected.banks.push(Bank { crest, line: drawn(grid, bends) })
       }
-      :path(course) => {
-        lines.append(["refuge {written([course[0]])}", "path {written(course)}"])
-        expected.footpaths.push(Footpath { deck: none, line: drawn(grid, course) })
-        expected.refuges.push(Refuge { place: Point { x: course[0].0, y: course[0].1 } })
+      :path(bends) => {
+        lines.append(["refuge {written([bends[0]])}", "path {written(bends)}"])
+        expected.footpaths.push(Footpath { deck: none, line: drawn(grid, bends) })
+        expected.refuges.push(Refuge { place: Point { x: bends[0].0, y: bends[0].1 } })
       }
-      :boardwalk(deck, course) => {
-        lines.push("boardwalk {deck} {written(course)}")
-        expected.footpaths.push(Footpath { deck, line: drawn(grid, course) })
+      :boardwalk(deck, bends) => {
+        lines.push("boardwalk {deck} {written(bends)}")
+        expected.footpaths.push(Footpath { deck, line: drawn(grid, bends) })
       }
       :house(x, y, height) => {
         floor = max(height, top_of(grid, ground, features, 3 * y + x))
@@ -380,7 +381,7 @@ test "all that's written is read, exactly and in order" (
 }
 
 type Low = Int where -2 <= it <= 2
-type Banks = List<(Low, Course)> where it.size <= 3
+type Banks = List<(Low, Bends)> where it.size <= 3
 type Homes = List<(Column, Row, Low)> where it.size <= 3
 
 test "the first floor that's under a crest is refused, and only such a floor is" (
@@ -390,7 +391,7 @@ test "the first floor that's under a crest is refused, and only such a floor is"
 ) {
   grid = Grid { width: 3, height: 2 }
   var lines: List<(Text, Text?)> = [("river 1,1", none), ("-2 -2 -2", none), ("-2 -2 -2", none)]
-  for (crest, course) in banks { lines.push(("bank {crest} {written(course)}", none)) }
+  for (crest, bends) in banks { lines.push(("bank {crest} {written(bends)}", none)) }
   for index, (x, y, floor) in homes {
     crests = banks.filter(bank => drawn(grid, bank.1).cells.has(3 * y + x)).map(bank => bank.0)
     fault: Text? = if crests.max() is some(crest) and floor < crest {
