@@ -180,7 +180,9 @@ pub fn fates(forecast: Forecast) -> List<Fate> {
   }
 
   wet_from = walking.wet_underfoot_from(forecast.flood, forecast.plain)
-  Set.of(forecast.refuges).keys().sorted().map(cell => {
+  var cells = forecast.refuges.sorted()
+  cells.dedup()
+  cells.map(cell => {
     Fate { cell, lost_from: wet_from[cell] else panic("a refuge is on a footpath") }
   })
 }

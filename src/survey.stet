@@ -44,13 +44,14 @@ pub fn parse(text: Str) -> Plain {
 }
 
 fn entries_of(text: Str) -> List<Entry> {
-  lines =
-    text.trim_prefix("\u{feff}").lines().flat_map(line => unicode.split_where(line, ends_line))
-  List.filled_by(lines.size, at => Entry {
-    number: at + 1,
-    kind: kind_of(lines[at]),
-    text: lines[at],
-  })
+  var entries = List<Entry>()
+  for part in text.trim_prefix("\u{feff}").lines() {
+    for line in unicode.split_where(part, ends_line) {
+      entries.push(Entry { number: entries.size + 1, kind: kind_of(line), text: line })
+    }
+  }
+
+  entries
 }
 
 // The characters besides LF that Unicode calls a line break.
