@@ -29,10 +29,9 @@ None.
 **Water, footpaths and refuges**
 - The water is level over the whole map. Water that's level with something isn't over it, so a bank
   of 300 cm holds at 300 and is topped at 301. The same goes for ground, decks and floors.
-- Water and walkers move between cells that share an edge, never across a corner or off the map.
-- The river's course is a source along its whole length, and isn't dug into the ground. An
-  embankment across it doesn't dam it.
-- An embankment never lowers the ground. Where embankments or footpaths overlap, the highest counts.
+- Neither water nor walkers leave the map.
+- The river's course isn't dug into the ground.
+- Where embankments overlap, the highest counts.
 - Footpaths join wherever their cells share an edge, whatever their heights.
 - A refuge, named or guessed, is lost once the water has reached its cell and is over every footpath
   there, and over the highest floor that any line gives it. Until then its cell is dry for walkers
@@ -45,8 +44,7 @@ None.
   U+2028 or U+2029.
 - A row is refused if it has an empty cell before a comma, or before a tab if no spaces separate its
   heights. Tabs at the end of a row are ignored.
-- A line of nothing but tabs is refused anywhere between the first and last rows of heights, even
-  among other kinds of line.
+- A line of nothing but tabs between two rows is refused even if it's among other kinds of line.
 - Heights and levels have to be within 10,000 km of the gauge's zero.
 - A survey is refused if two houses have the same name, ignoring case.
 - If there are several titles, the last one counts.
@@ -63,8 +61,9 @@ None.
 - An embankment is drawn thinner beside a narrow gap, down to its own cells. That goes for any gap
   between embankments, wet or dry, and for a wet one between an end and the land or the map's edge.
   It doesn't go for a pocket that's only a few pixels deep, or for cells under a quarter of a pixel.
-- A symbol is moved aside by at most 120 pixels. Houses are placed first, in order, and then refuges.
-  One that finds no room goes under the others, except that a green one never covers a lost refuge.
+- A symbol is moved aside by at most 120 pixels. Houses are placed first, in order, and then
+  refuges. One that finds no room goes under the others, except that a green symbol never covers a
+  lost refuge.
 - Houses are numbered in the survey's order. Under a map, a name is cut to 28 characters.
 - A heading, a name or a number that might not fit its place is written smaller.
 - Columns and rows are numbered at the multiples of 1, 2 or 5 times a power of ten. A side that's

@@ -61,6 +61,16 @@ test "houses lists each house once" with scenarios {
   })
 }
 
+const readme: Str = embed "../README.md"
+
+test "the README's first example prints what it shows" with scenarios {
+  with_tool(() => {
+    write_file("example.txt", example)
+    printed = run_command("houses example.txt").stdout
+    expect readme.contains("prints:\n\n{printed.lines().map(line => "    {line}\n").join("")}\n")
+  })
+}
+
 test "the example's rice barn is dry until its bank of 320 cm is topped" with scenarios {
   with_tool(() => {
     write_file("example.txt", example)
