@@ -11,7 +11,15 @@ pub data Mistake { line: Int?, message: Text }
 type Kind = blank | comment | row | empty_row | feature | refuge
 
 // A line of the survey as it was written, with its number.
-data Entry { number: Int, kind: Kind, text: Str }
+data Entry { number: Int, text: Str }
+
+// The lines of each kind, in the order that they were written.
+data Entries {
+  comments: List<Entry> = [],
+  rows: List<Entry> = [],
+  features: List<Entry> = [],
+  refuges: List<Entry> = [],
+}
 
 // The order of these steps decides which of several mistakes is reported.
 pub fn parse(text: Str) -> Plain {
@@ -22,14 +30,14 @@ pub fn parse(text: Str) -> Plain {
   claim if succeeds { result.floors_clear_banks() }
 
   entries = entries_of(text)
-  for comment in of_kind(entries, :comment) { comment.check_comment() }
+  for comment in entries.comments { comment.check_comment() }
 
   // The ground comes first, wherever it's written, since the features are checked against it.
-  var plain = parse_ground(rows_of(entries))
+  var plain = parse_ground(entries.rows)
   var house_names = Set<Text>(), floors = List<Floor>()
 
   // Refuges come last, since they're checked against the footpaths.
-  for entry in of_kind(entries, :feature) + of_kind(entries, :refuge) {
+  for entry in entries.features + entries.refuges {
     invariant has_every_floor(floors, plain)
 
     entry.add_to(edit plain, edit house_names, edit floors)
@@ -43,11 +51,25 @@ pub fn parse(text: Str) -> Plain {
   plain
 }
 
-fn entries_of(text: Str) -> List<Entry> {
-  var entries = List<Entry>()
-  for part in text.trim_prefix("\u{feff}").lines() {
-    for line in unicode.split_where(part, ends_line) {
-      entries.push(Entry { number: entries.size + 1, kind: kind_of(line), text: line })
+fn entries_of(text: Str) -> Entries {
+  lines =
+    text.trim_prefix("\u{feff}").lines().flat_map(line => unicode.split_where(line, ends_line))
+
+  // An empty row only counts between rows of heights, so it waits for the next one.
+  var entries = Entries {}, empty_rows = List<Entry>()
+  for index, line in lines {
+    entry = Entry { number: index + 1, text: line }
+    match kind_of(line) {
+      :blank => {}
+      :comment => entries.comments.push(entry)
+      :empty_row => empty_rows.push(entry)
+      :row => {
+        if not entries.rows.is_empty() { entries.rows.extend(empty_rows) }
+        empty_rows.clear()
+        entries.rows.push(entry)
+      }
+      :feature => entries.features.push(entry)
+      :refuge => entries.refuges.push(entry)
     }
   }
 
@@ -68,17 +90,6 @@ fn kind_of(line: Str) -> Kind {
   if first == '#' { return :comment }
   if not first.is_letter() { return :row }
   if words.starts_with("refuge") { :refuge } else { :feature }
-}
-
-fn of_kind(entries: [Entry], kind: Kind) -> List<Entry> {
-  entries.filter(entry => entry.kind == kind)
-}
-
-// An empty row only counts between rows of heights. Above or below them, it's a blank line.
-fn rows_of(entries: [Entry]) -> List<Entry> {
-  first = entries.find_where(entry => entry.kind == :row) else return []
-  last = entries.find_last_where(entry => entry.kind == :row) else panic("there's a first row")
-  entries[first..last + 1].filter(entry => entry.kind is :row | :empty_row)
 }
 
 fn parse_ground(rows: [Entry]) -> Plain {
